@@ -1,0 +1,14 @@
+# Notes
+
+## Open questions
+- **Is a request a repeat if it has an old key and a different count?** We say no, and refuse it. It's more likely a tablet that has lost track of its keys, and the old block may be on bags already.
+- **Does one server number several excavations?** We say no. A ledger has one sequence, so run a server for each site.
+- **How does the server know which tablet is calling?** The spec doesn't say. Each tablet has a secret token, and its leases belong to the name that goes with the token.
+
+## Rules that must always hold
+1. No number is ever in two leases, even if it was returned, its offer was never acknowledged, or the server restarted.
+2. If I send a request again, I get my original block as it stands now, and no new numbers are used up.
+3. Whatever the server has answered with OK is still true after a crash or a power cut.
+4. Only my tablet can see, acknowledge or return my numbers.
+5. A return gives up exactly the numbers that I name, and a refused command changes nothing.
+6. My lease stays mine however long I'm offline. Its block never changes, and an acknowledgment or a return is never undone.
