@@ -1,0 +1,35 @@
+// The saved record of every lease, and the commands that read and change it. Nothing here waits.
+import server/saved_state
+import server/store
+import ./lease { Lease }
+import ./numbers { BlockSize, Key, Number, Range, max_number }
+import ./refusal { Refusal }
+
+pub type Ledger {
+  // No number from here on has been offered. Blocks are only ever cut from this end.
+  next_number: Int where 1 <= it <= max_number + 1 = 1,
+  // A lease is kept forever, so that a repeat of its request is recognized however late it comes.
+  leases: store.Table<Key, Lease> = store.Table(),
+}
+
+pub Ledger is store.Tables
+
+pub const database = saved_state.Database<Ledger>.new()
+
+pub Ledger is saved_state.Stored {
+  fn rules(_before: Ledger, _after: Ledger, edit _tx: saved_state.Tx) {}
+}
+
+// Leases the next `count` numbers, or returns the lease that this request already has.
+pub fn Ledger.request(edit self, key: Key, count: BlockSize) -> Lease {
+  if @leases.get(key) is some(original) {
+    if original.block.size() != count { fail Refusal.key_reused }
+    return original
+  }
+
+  last = Number.of(@next_number + count - 1) else fail Refusal.exhausted
+  offered = Lease(Range { first: @next_number, last })
+  @leases.insert(key, offered)
+  @next_number = last + 1
+  offered
+}

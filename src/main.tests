@@ -1,0 +1,73 @@
+// These tests run the real main on a simulated network, disk and clock.
+import server/scenarios { checkpoint, close, power_loss, send_sigterm, start, write_bytes }
+
+with scenarios
+
+fn with_server(scene: fn()) {
+  scenarios.run(main, settings: ["--listen", "127.0.0.1:8090", "--ledger", "ledger"], scene)
+}
+
+// Sends a line on the named connection, which stays open. Returns the reply without its last line
+// break, or "" if there wasn't one.
+fn send(connection: Str, line: Str) -> Text {
+  write_bytes(connection, "{line}\n", 10s).bytes().utf8_lossy().trim_end()
+}
+
+// Sends lines on a new connection, and returns all that the server says before it hangs up.
+fn last_words(lines: [u8]) -> Text {
+  reply = write_bytes("stranger", lines, 10s)
+  expect reply.is_closed()
+  close("stranger")
+  reply.bytes().utf8_lossy()
+}
+
+// ## Requests
+
+test "each request gets the next numbers, and a repeat gets the same ones" {
+  with_server(() => {
+    expect send("north", "REQUEST a 50") == "OK a 1-50"
+    expect send("north", "REQUEST b 1") == "OK b 51-51"
+    expect send("north", "REQUEST a 50") == "OK a 1-50"
+    expect send("north", "REQUEST a 49") == "ERR key_reused"
+    expect send("north", "REQUEST c 1000") == "OK c 52-1051"
+  })
+}
+
+test "an offer outlasts a power cut" {
+  with_server(() => {
+    expect send("before", "REQUEST a 50") == "OK a 1-50"
+    power_loss()
+    start([])
+    expect send("after", "REQUEST b 10") == "OK b 51-60"
+    expect send("after", "REQUEST a 50") == "OK a 1-50"
+  })
+}
+
+// ## Connections
+
+test "a line that isn't a command ends the connection, and the lines after it aren't run" {
+  with_server(() => {
+    expect last_words("DIG\nREQUEST a 5\n") == "ERR bad_command\n"
+    expect last_words("{"x".repeat(257)}\nREQUEST a 5\n") == "ERR bad_command\n"
+    expect send("north", "REQUEST b 0") == "ERR bad_argument"
+    expect send("north", "REQUEST b 5\r") == "OK b 1-5"
+  })
+}
+
+test "a command that's cut off by a lost connection isn't run" {
+  with_server(() => {
+    expect write_bytes("north", "REQUEST a 5", 1s).bytes().is_empty()
+    close("north")
+    expect send("north", "REQUEST a 50") == "OK a 1-50"
+  })
+}
+
+test "a shutdown doesn't wait for an idle tablet" {
+  with_server(() => {
+    expect send("north", "REQUEST a 5") == "OK a 1-5"
+    since = checkpoint()
+    send_sigterm()
+    expect since.exit_codes() == [0]
+    expect checkpoint().at - since.at < 1000
+  })
+}

@@ -1,0 +1,20 @@
+// Context numbers, and the other values that a tablet sends. Each one's limits are part of its
+// type, so they're checked once, where it's read from a request or from the disk.
+
+pub const max_number = 999_999_999  // Nine digits fit on a bag, and in a tablet's 32-bit integer.
+
+pub type Number = Int where 1 <= it <= max_number
+pub type BlockSize = Int where 1 <= it <= 1_000
+
+// The name that a tablet gives a request, and knows the lease by afterward.
+pub type Key = Text where is_key(it)
+
+fn is_key(text: Str) -> Bool {
+  1 <= text.size <= 64
+    and text.bytes.all(c => c is 'a'..='z' | 'A'..='Z' | '0'..='9' | '-' | '_' | '.')
+}
+
+// Consecutive numbers. Both ends are included.
+pub data Range { first: Number, last: Number } where first <= last
+
+pub fn Range.size(self) -> Int { @last - @first + 1 }

@@ -1,0 +1,16 @@
+test "a request has a key and a count" {
+  expect parse("REQUEST Trench-7_a.1 1") == :request("Trench-7_a.1", 1)
+  expect parse(" REQUEST  {"k".repeat(64)}\t1000 ") == :request("k".repeat(64), 1000)
+}
+
+test "a key or a count that's malformed or out of range is refused" {
+  expect parse("REQUEST {each("é", "a/b", "k".repeat(65)[..])} 5") fails :bad_argument
+  expect parse(
+    "REQUEST a {each("0", "1001", "-1", "+1", "1.5", "99999999999999999999")}"
+  ) fails :bad_argument
+}
+
+test "anything else isn't a command" {
+  expect parse(each("", "request a 5", "REQUEST a", "REQUEST a 5 5")) fails :bad_command
+  expect parse([0xff]) fails :bad_command
+}

@@ -1,0 +1,57 @@
+// Handles one connection. A change is answered only once it's on disk, and a read sees only what's
+// on disk, so a tablet never hears of a number that a restart could forget.
+import error
+import net
+import tasks
+import server/listener
+import server/rules
+import ./ledger { database }
+import ./protocol { Command }
+import ./refusal { Refusal }
+
+const max_line_size = 256
+
+pub const options: listener.Options = listener.Options {
+  request_read_timeout: 30s,
+  shutdown_timeout: 4s,
+  files_per_connection: 0,
+}
+
+pub fn handle_connection(edit connection: listener.Connection) {
+  loop {
+    connection.mark_idle()  // A shutdown doesn't wait for a connection that is between commands.
+    line = connection.read_line(max_line_size)
+    reply = run(protocol.parse(line)) catch e {
+      match e {
+        // The client may be speaking another protocol, so its later lines mustn't run as commands.
+        Refusal(:bad_command) => return connection.send(protocol.refusal_reply(:bad_command))
+        Refusal(reason) => protocol.refusal_reply(reason)
+        error.Error(failure) => {
+          Log.line("can't save a change: {failure}")
+          return connection.send("ERR try_again\n")
+        }
+      }
+    }
+
+    connection.send(reply)
+  }
+}
+
+// Returns the reply.
+fn run(command: Command) -> Text {
+  match command {
+    :request(key, count) => {
+      leased = database.change(rules.no_caller(), (state, _) => state.request(key, count))
+      protocol.lease_reply(key, leased)
+    }
+  }
+}
+
+// The listener calls this whenever a connection ends, unless handle_connection returned normally.
+pub fn send_goodbye(socket: net.Conn, reason: listener.EndReason) {
+  match reason {
+    :full | :draining => _ = Net.write(socket, "ERR try_again\n")
+    :too_long => _ = Net.write(socket, protocol.refusal_reply(:bad_command))
+    :idle | :stopped(_) | :closed | :aborted => {}
+  }
+}
