@@ -2,14 +2,20 @@
 import server/saved_state
 import server/store
 import ./lease { Lease }
-import ./numbers { BlockSize, Key, Number, Range, max_number }
+import ./numbers { BlockSize, Key, Number, Range, Tablet, max_number }
 import ./refusal { Refusal }
+
+// This keeps a tablet that asks in a loop from using up everyone's numbers and memory.
+const max_leases_per_tablet = 10_000
+
+// Each tablet has its own keys, and can only reach a lease through its own name.
+type LeaseId = (Tablet, Key)
 
 pub type Ledger {
   // No number from here on has been offered. Blocks are only ever cut from this end.
   next_number: Int where 1 <= it <= max_number + 1 = 1,
   // A lease is kept forever, so that a repeat of its request is recognized however late it comes.
-  leases: store.Table<Key, Lease> = store.Table(),
+  leases: store.Table<LeaseId, Lease> = store.Table(),
 }
 
 pub Ledger is store.Tables
@@ -21,15 +27,16 @@ pub Ledger is saved_state.Stored {
 }
 
 // Leases the next `count` numbers, or returns the lease that this request already has.
-pub fn Ledger.request(edit self, key: Key, count: BlockSize) -> Lease {
-  if @leases.get(key) is some(original) {
+pub fn Ledger.request(edit self, tablet: Tablet, key: Key, count: BlockSize) -> Lease {
+  if @leases.get((tablet, key)) is some(original) {
     if original.block.size() != count { fail Refusal.key_reused }
     return original
   }
 
+  if @leases.count_under(tablet) >= max_leases_per_tablet { fail Refusal.over_quota }
   last = Number.of(@next_number + count - 1) else fail Refusal.exhausted
   offered = Lease(Range { first: @next_number, last })
-  @leases.insert(key, offered)
+  @leases.insert((tablet, key), offered)
   @next_number = last + 1
   offered
 }

@@ -3,6 +3,7 @@ import cli
 import net
 import system
 import tasks
+import server/config
 import server/listener
 import server/saved_state
 import ./ledger { database }
@@ -18,18 +19,19 @@ data Options is cli.Cli {
 fn main() {
   system.private_file_modes()  // so that this machine's other users can't read what it saves
   given = cli.read<Options>("contexts")
+  tokens = config.tokens_from_env("TABLETS")
   with saved_state.Store = database.open_in(given.ledger.path()) {
-    database.upkeep().run(() => run_listener(given.listen))
+    database.upkeep().run(() => run_listener(given.listen, tokens))
   }
 }
 
-fn run_listener(address: net.Address) {
+fn run_listener(address: net.Address, tokens: config.Tokens) {
   has_listened = listener.serve(
     address.host,
     address.port,
     talk.options,
     port => Console.line("listening on {address.line_with_port(port)}"),
-    connection => talk.handle_connection(edit connection),
+    connection => talk.handle_connection(edit connection, tokens),
     talk.send_goodbye,
   )
   if not has_listened { tasks.quit(1) }

@@ -3,8 +3,36 @@ import server/scenarios { checkpoint, close, power_loss, send_sigterm, start, wr
 
 with scenarios
 
+const tablet_names: List<Text> = ["north", "south"]
+const tablets = "TABLETS=north:the-token-of-north,south:the-token-of-south"
+
+// Starts the server, and runs the scene with a connection for each tablet, named after it.
 fn with_server(scene: fn()) {
-  scenarios.run(main, settings: ["--listen", "127.0.0.1:8090", "--ledger", "ledger"], scene)
+  scenarios.run(
+    main,
+    settings: [tablets, "--listen", "127.0.0.1:8090", "--ledger", "ledger"],
+    () => {
+      for tablet in tablet_names { connect(tablet, tablet) }
+      scene()
+    },
+  )
+}
+
+fn hello(tablet: Str) -> Text { "HELLO the-token-of-{tablet}" }
+
+fn connect(connection: Str, tablet: Str) { expect send(connection, hello(tablet)) == "OK {tablet}" }
+
+fn reconnect() {
+  for tablet in tablet_names {
+    close(tablet)
+    connect(tablet, tablet)
+  }
+}
+
+fn cut_power_and_restart() {
+  power_loss()
+  start([])
+  reconnect()
 }
 
 // Sends a line on the named connection, which stays open. Returns the reply without its last line
@@ -35,11 +63,39 @@ test "each request gets the next numbers, and a repeat gets the same ones" {
 
 test "an offer outlasts a power cut" {
   with_server(() => {
-    expect send("before", "REQUEST a 50") == "OK a 1-50"
-    power_loss()
-    start([])
-    expect send("after", "REQUEST b 10") == "OK b 51-60"
-    expect send("after", "REQUEST a 50") == "OK a 1-50"
+    expect send("north", "REQUEST a 50") == "OK a 1-50"
+    cut_power_and_restart()
+    expect send("north", "REQUEST b 10") == "OK b 51-60"
+    expect send("north", "REQUEST a 50") == "OK a 1-50"
+  })
+}
+
+test "two tablets that use the same key get different numbers" {
+  with_server(() => {
+    expect send("north", "REQUEST a 50") == "OK a 1-50"
+    expect send("south", "REQUEST a 50") == "OK a 51-100"
+  })
+}
+
+// ## Tablets
+
+test "nothing is run without a known token" {
+  with_server(() => {
+    for first_line in ["HELLO north", hello("east"), "HELLO", "REQUEST a 5"] {
+      expect last_words("{first_line}\nREQUEST a 5\n") == "ERR unauthorized\n"
+    }
+
+    expect send("north", "REQUEST b 5") == "OK b 1-5"
+  })
+}
+
+test "a tablet that's given a new token keeps its leases, and the old token stops working" {
+  with_server(() => {
+    expect send("north", "REQUEST a 50") == "OK a 1-50"
+    start(["TABLETS=north:a-new-token-for-north"])
+    expect last_words("{hello("north")}\n") == "ERR unauthorized\n"
+    expect send("new", "HELLO a-new-token-for-north") == "OK north"
+    expect send("new", "REQUEST a 50") == "OK a 1-50"
   })
 }
 
@@ -47,8 +103,9 @@ test "an offer outlasts a power cut" {
 
 test "a line that isn't a command ends the connection, and the lines after it aren't run" {
   with_server(() => {
-    expect last_words("DIG\nREQUEST a 5\n") == "ERR bad_command\n"
-    expect last_words("{"x".repeat(257)}\nREQUEST a 5\n") == "ERR bad_command\n"
+    expect last_words("{hello("north")}\nDIG\nREQUEST a 5\n") == "OK north\nERR bad_command\n"
+    expect last_words("{hello("north")}\n{"x".repeat(257)}\nREQUEST a 5\n")
+      == "OK north\nERR bad_command\n"
     expect send("north", "REQUEST b 0") == "ERR bad_argument"
     expect send("north", "REQUEST b 5\r") == "OK b 1-5"
   })
@@ -57,7 +114,7 @@ test "a line that isn't a command ends the connection, and the lines after it ar
 test "a command that's cut off by a lost connection isn't run" {
   with_server(() => {
     expect write_bytes("north", "REQUEST a 5", 1s).bytes().is_empty()
-    close("north")
+    reconnect()
     expect send("north", "REQUEST a 50") == "OK a 1-50"
   })
 }

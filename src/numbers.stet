@@ -6,6 +6,9 @@ pub const max_number = 999_999_999  // Nine digits fit on a bag, and in a tablet
 pub type Number = Int where 1 <= it <= max_number
 pub type BlockSize = Int where 1 <= it <= 1_000
 
+// The name that goes with a tablet's token. Its leases belong to that name.
+pub type Tablet = distinct Text
+
 // The name that a tablet gives a request, and knows the lease by afterward.
 pub type Key = Text where is_key(it)
 

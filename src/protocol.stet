@@ -1,9 +1,17 @@
 // The text of commands and replies. README.md describes them.
 import ./lease { Lease }
-import ./numbers { BlockSize, Key, Range }
+import ./numbers { BlockSize, Key, Range, Tablet }
 import ./refusal { Refusal }
 
 pub type Command = request(key: Key, count: BlockSize)
+
+// Returns the token in a connection's first line, or none if that isn't a HELLO.
+pub fn parse_hello(line: [u8]) -> Text? {
+  match (try line.utf8()).words().list() {
+    ["HELLO", token] => token
+    else => none
+  }
+}
 
 pub fn parse(line: [u8]) -> Command {
   text = line.utf8() else fail Refusal.bad_command
@@ -20,6 +28,8 @@ fn parse_count(word: Str) -> BlockSize {
 }
 
 fn parse_digits(word: Str) -> Int { word.parse_digits(10) else fail Refusal.bad_argument }
+
+pub fn hello_reply(tablet: Tablet) -> Text { "OK {Text(tablet)}\n" }
 
 pub fn lease_reply(key: Key, lease: Lease) -> Text { "OK {key} {range_text(lease.block)}\n" }
 

@@ -3,9 +3,12 @@
 import error
 import net
 import tasks
+import server/auth_throttle
+import server/config
 import server/listener
 import server/rules
 import ./ledger { database }
+import ./numbers { Tablet }
 import ./protocol { Command }
 import ./refusal { Refusal }
 
@@ -17,18 +20,38 @@ pub const options: listener.Options = listener.Options {
   files_per_connection: 0,
 }
 
-pub fn handle_connection(edit connection: listener.Connection) {
+pub fn handle_connection(edit connection: listener.Connection, tokens: config.Tokens) {
+  connection.mark_idle()
+  hello = connection.read_line(max_line_size)
+  tablet = identify(connection.socket, hello, tokens) catch reason {
+    return connection.send(protocol.refusal_reply(reason))
+  }
+
+  connection.send(protocol.hello_reply(tablet))
+  answer_commands(edit connection, tablet)
+}
+
+fn identify(socket: net.Conn, hello: [u8], tokens: config.Tokens) -> Tablet {
+  token = protocol.parse_hello(hello) else fail Refusal.unauthorized
+  match auth_throttle.verify_token_text(socket, token, tokens) {
+    :valid(name) => Tablet(name)
+    :invalid => fail Refusal.unauthorized
+    :try_later => fail Refusal.try_again
+  }
+}
+
+fn answer_commands(edit connection: listener.Connection, tablet: Tablet) {
   loop {
     connection.mark_idle()  // A shutdown doesn't wait for a connection that is between commands.
     line = connection.read_line(max_line_size)
-    reply = run(protocol.parse(line)) catch e {
+    reply = run(tablet, protocol.parse(line)) catch e {
       match e {
         // The client may be speaking another protocol, so its later lines mustn't run as commands.
         Refusal(:bad_command) => return connection.send(protocol.refusal_reply(:bad_command))
         Refusal(reason) => protocol.refusal_reply(reason)
         error.Error(failure) => {
           Log.line("can't save a change: {failure}")
-          return connection.send("ERR try_again\n")
+          return connection.send(protocol.refusal_reply(:try_again))
         }
       }
     }
@@ -38,10 +61,10 @@ pub fn handle_connection(edit connection: listener.Connection) {
 }
 
 // Returns the reply.
-fn run(command: Command) -> Text {
+fn run(tablet: Tablet, command: Command) -> Text {
   match command {
     :request(key, count) => {
-      leased = database.change(rules.no_caller(), (state, _) => state.request(key, count))
+      leased = database.change(rules.no_caller(), (state, _) => state.request(tablet, key, count))
       protocol.lease_reply(key, leased)
     }
   }
@@ -50,7 +73,7 @@ fn run(command: Command) -> Text {
 // The listener calls this whenever a connection ends, unless handle_connection returned normally.
 pub fn send_goodbye(socket: net.Conn, reason: listener.EndReason) {
   match reason {
-    :full | :draining => _ = Net.write(socket, "ERR try_again\n")
+    :full | :draining => _ = Net.write(socket, protocol.refusal_reply(:try_again))
     :too_long => _ = Net.write(socket, protocol.refusal_reply(:bad_command))
     :idle | :stopped(_) | :closed | :aborted => {}
   }
