@@ -40,3 +40,12 @@ pub fn Ledger.request(edit self, tablet: Tablet, key: Key, count: BlockSize) -> 
   @next_number = last + 1
   offered
 }
+
+// Records that the tablet has received its block, and returns the lease.
+pub fn Ledger.acknowledge(edit self, tablet: Tablet, key: Key) -> Lease {
+  var held = @leases.get((tablet, key)) else fail Refusal.no_lease
+  if held.is_acknowledged { return held }  // A repeat writes nothing, so it works on a full disk.
+  held.acknowledge()
+  @leases.put((tablet, key), held)
+  held
+}

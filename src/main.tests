@@ -1,5 +1,7 @@
 // These tests run the real main on a simulated network, disk and clock.
-import server/scenarios { checkpoint, close, power_loss, send_sigterm, start, write_bytes }
+import server/scenarios {
+  checkpoint, close, day, power_loss, send_sigterm, start, wait, write_bytes,
+}
 
 with scenarios
 
@@ -53,27 +55,51 @@ fn last_words(lines: [u8]) -> Text {
 
 test "each request gets the next numbers, and a repeat gets the same ones" {
   with_server(() => {
-    expect send("north", "REQUEST a 50") == "OK a 1-50"
-    expect send("north", "REQUEST b 1") == "OK b 51-51"
-    expect send("north", "REQUEST a 50") == "OK a 1-50"
+    expect send("north", "REQUEST a 50") == "OK a 1-50 offered"
+    expect send("north", "REQUEST b 1") == "OK b 51-51 offered"
+    expect send("north", "REQUEST a 50") == "OK a 1-50 offered"
     expect send("north", "REQUEST a 49") == "ERR key_reused"
-    expect send("north", "REQUEST c 1000") == "OK c 52-1051"
+    expect send("north", "REQUEST c 1000") == "OK c 52-1051 offered"
   })
 }
 
 test "an offer outlasts a power cut" {
   with_server(() => {
-    expect send("north", "REQUEST a 50") == "OK a 1-50"
+    expect send("north", "REQUEST a 50") == "OK a 1-50 offered"
     cut_power_and_restart()
-    expect send("north", "REQUEST b 10") == "OK b 51-60"
-    expect send("north", "REQUEST a 50") == "OK a 1-50"
+    expect send("north", "REQUEST b 10") == "OK b 51-60 offered"
+    expect send("north", "REQUEST a 50") == "OK a 1-50 offered"
   })
 }
 
 test "two tablets that use the same key get different numbers" {
   with_server(() => {
-    expect send("north", "REQUEST a 50") == "OK a 1-50"
-    expect send("south", "REQUEST a 50") == "OK a 51-100"
+    expect send("north", "REQUEST a 50") == "OK a 1-50 offered"
+    expect send("south", "REQUEST a 50") == "OK a 51-100 offered"
+  })
+}
+
+// ## Acknowledgments
+
+test "an acknowledgment can be repeated, and shows in the answer to a repeated request" {
+  with_server(() => {
+    expect send("north", "ACK a") == "ERR no_lease"
+    expect send("north", "REQUEST a 50") == "OK a 1-50 offered"
+    expect send("north", "ACK a") == "OK a 1-50 acknowledged"
+    expect send("north", "ACK a") == "OK a 1-50 acknowledged"
+    cut_power_and_restart()
+    expect send("north", "REQUEST a 50") == "OK a 1-50 acknowledged"
+  })
+}
+
+test "an offer that's never acknowledged stays with its tablet" {
+  with_server(() => {
+    expect send("north", "REQUEST a 50") == "OK a 1-50 offered"
+    wait(day * 400)
+    cut_power_and_restart()
+    expect send("south", "ACK a") == "ERR no_lease"
+    expect send("south", "REQUEST a 50") == "OK a 51-100 offered"
+    expect send("north", "ACK a") == "OK a 1-50 acknowledged"
   })
 }
 
@@ -85,17 +111,17 @@ test "nothing is run without a known token" {
       expect last_words("{first_line}\nREQUEST a 5\n") == "ERR unauthorized\n"
     }
 
-    expect send("north", "REQUEST b 5") == "OK b 1-5"
+    expect send("north", "REQUEST b 5") == "OK b 1-5 offered"
   })
 }
 
 test "a tablet that's given a new token keeps its leases, and the old token stops working" {
   with_server(() => {
-    expect send("north", "REQUEST a 50") == "OK a 1-50"
+    expect send("north", "REQUEST a 50") == "OK a 1-50 offered"
     start(["TABLETS=north:a-new-token-for-north"])
     expect last_words("{hello("north")}\n") == "ERR unauthorized\n"
     expect send("new", "HELLO a-new-token-for-north") == "OK north"
-    expect send("new", "REQUEST a 50") == "OK a 1-50"
+    expect send("new", "REQUEST a 50") == "OK a 1-50 offered"
   })
 }
 
@@ -107,7 +133,7 @@ test "a line that isn't a command ends the connection, and the lines after it ar
     expect last_words("{hello("north")}\n{"x".repeat(257)}\nREQUEST a 5\n")
       == "OK north\nERR bad_command\n"
     expect send("north", "REQUEST b 0") == "ERR bad_argument"
-    expect send("north", "REQUEST b 5\r") == "OK b 1-5"
+    expect send("north", "REQUEST b 5\r") == "OK b 1-5 offered"
   })
 }
 
@@ -115,13 +141,13 @@ test "a command that's cut off by a lost connection isn't run" {
   with_server(() => {
     expect write_bytes("north", "REQUEST a 5", 1s).bytes().is_empty()
     reconnect()
-    expect send("north", "REQUEST a 50") == "OK a 1-50"
+    expect send("north", "REQUEST a 50") == "OK a 1-50 offered"
   })
 }
 
 test "a shutdown doesn't wait for an idle tablet" {
   with_server(() => {
-    expect send("north", "REQUEST a 5") == "OK a 1-5"
+    expect send("north", "REQUEST a 5") == "OK a 1-5 offered"
     since = checkpoint()
     send_sigterm()
     expect since.exit_codes() == [0]

@@ -6,4 +6,5 @@ pub type Refusal =
   | key_reused    // The key belongs to a request for a different count.
   | over_quota    // The tablet has as many leases as one may have.
   | exhausted     // Too few numbers are left.
+  | no_lease      // This tablet has no lease with that key.
   | try_again     // The server can't answer now. A change may or may not have been saved.

@@ -7,8 +7,9 @@ import server/auth_throttle
 import server/config
 import server/listener
 import server/rules
-import ./ledger { database }
-import ./numbers { Tablet }
+import ./lease { Lease }
+import ./ledger { Ledger, database }
+import ./numbers { Key, Tablet }
 import ./protocol { Command }
 import ./refusal { Refusal }
 
@@ -63,11 +64,15 @@ fn answer_commands(edit connection: listener.Connection, tablet: Tablet) {
 // Returns the reply.
 fn run(tablet: Tablet, command: Command) -> Text {
   match command {
-    :request(key, count) => {
-      leased = database.change(rules.no_caller(), (state, _) => state.request(tablet, key, count))
-      protocol.lease_reply(key, leased)
-    }
+    :request(key, count) => change_lease(key, state => state.request(tablet, key, count))
+    :acknowledge(key) => change_lease(key, state => state.acknowledge(tablet, key))
   }
+}
+
+// Waits until the change is on disk, and returns the reply. If `apply` fails, nothing is saved.
+fn change_lease(key: Key, apply: pure fn(edit Ledger) -> Lease fails Refusal uses nothing) -> Text {
+  saved = database.change(rules.no_caller(), (state, _) => apply(edit state))
+  protocol.lease_reply(key, saved)
 }
 
 // The listener calls this whenever a connection ends, unless handle_connection returned normally.
