@@ -43,9 +43,20 @@ pub fn Ledger.request(edit self, tablet: Tablet, key: Key, count: BlockSize) -> 
 
 // Records that the tablet has received its block, and returns the lease.
 pub fn Ledger.acknowledge(edit self, tablet: Tablet, key: Key) -> Lease {
-  var held = @leases.get((tablet, key)) else fail Refusal.no_lease
-  if held.is_acknowledged { return held }  // A repeat writes nothing, so it works on a full disk.
-  held.acknowledge()
-  @leases.put((tablet, key), held)
-  held
+  @edit_lease((tablet, key), held => held.acknowledge())
+}
+
+// Records that the tablet won't use these numbers, and returns the lease.
+pub fn Ledger.return_numbers(edit self, tablet: Tablet, key: Key, unused: Range) -> Lease {
+  @edit_lease((tablet, key), held => held.return_numbers(unused))
+}
+
+fn Ledger.edit_lease(edit self, id: LeaseId, make_edit: fn(edit Lease) fails Refusal) -> Lease {
+  original = @leases.get(id) else fail Refusal.no_lease
+  var edited = copy original
+  make_edit(edit edited)
+
+  // A repeat writes nothing, so it can be answered even when the disk is full.
+  if edited != original { @leases.put(id, edited) }
+  edited
 }

@@ -55,27 +55,27 @@ fn last_words(lines: [u8]) -> Text {
 
 test "each request gets the next numbers, and a repeat gets the same ones" {
   with_server(() => {
-    expect send("north", "REQUEST a 50") == "OK a 1-50 offered"
-    expect send("north", "REQUEST b 1") == "OK b 51-51 offered"
-    expect send("north", "REQUEST a 50") == "OK a 1-50 offered"
+    expect send("north", "REQUEST a 50") == "OK a 1-50 offered none"
+    expect send("north", "REQUEST b 1") == "OK b 51-51 offered none"
+    expect send("north", "REQUEST a 50") == "OK a 1-50 offered none"
     expect send("north", "REQUEST a 49") == "ERR key_reused"
-    expect send("north", "REQUEST c 1000") == "OK c 52-1051 offered"
+    expect send("north", "REQUEST c 1000") == "OK c 52-1051 offered none"
   })
 }
 
 test "an offer outlasts a power cut" {
   with_server(() => {
-    expect send("north", "REQUEST a 50") == "OK a 1-50 offered"
+    expect send("north", "REQUEST a 50") == "OK a 1-50 offered none"
     cut_power_and_restart()
-    expect send("north", "REQUEST b 10") == "OK b 51-60 offered"
-    expect send("north", "REQUEST a 50") == "OK a 1-50 offered"
+    expect send("north", "REQUEST b 10") == "OK b 51-60 offered none"
+    expect send("north", "REQUEST a 50") == "OK a 1-50 offered none"
   })
 }
 
 test "two tablets that use the same key get different numbers" {
   with_server(() => {
-    expect send("north", "REQUEST a 50") == "OK a 1-50 offered"
-    expect send("south", "REQUEST a 50") == "OK a 51-100 offered"
+    expect send("north", "REQUEST a 50") == "OK a 1-50 offered none"
+    expect send("south", "REQUEST a 50") == "OK a 51-100 offered none"
   })
 }
 
@@ -84,22 +84,64 @@ test "two tablets that use the same key get different numbers" {
 test "an acknowledgment can be repeated, and shows in the answer to a repeated request" {
   with_server(() => {
     expect send("north", "ACK a") == "ERR no_lease"
-    expect send("north", "REQUEST a 50") == "OK a 1-50 offered"
-    expect send("north", "ACK a") == "OK a 1-50 acknowledged"
-    expect send("north", "ACK a") == "OK a 1-50 acknowledged"
+    expect send("north", "REQUEST a 50") == "OK a 1-50 offered none"
+    expect send("north", "ACK a") == "OK a 1-50 acknowledged none"
+    expect send("north", "ACK a") == "OK a 1-50 acknowledged none"
     cut_power_and_restart()
-    expect send("north", "REQUEST a 50") == "OK a 1-50 acknowledged"
+    expect send("north", "REQUEST a 50") == "OK a 1-50 acknowledged none"
   })
 }
 
 test "an offer that's never acknowledged stays with its tablet" {
   with_server(() => {
-    expect send("north", "REQUEST a 50") == "OK a 1-50 offered"
+    expect send("north", "REQUEST a 50") == "OK a 1-50 offered none"
     wait(day * 400)
     cut_power_and_restart()
     expect send("south", "ACK a") == "ERR no_lease"
-    expect send("south", "REQUEST a 50") == "OK a 51-100 offered"
-    expect send("north", "ACK a") == "OK a 1-50 acknowledged"
+    expect send("south", "REQUEST a 50") == "OK a 51-100 offered none"
+    expect send("north", "ACK a") == "OK a 1-50 acknowledged none"
+  })
+}
+
+// ## Returns
+
+test "returns add up, can be repeated, and show in the answer to a repeated request" {
+  with_server(() => {
+    expect send("north", "REQUEST a 50") == "OK a 1-50 offered none"
+    expect send("north", "RETURN a 31-50") == "OK a 1-50 offered 31-50"
+    expect send("north", "ACK a") == "OK a 1-50 acknowledged 31-50"
+    expect send("north", "RETURN a 7-7") == "OK a 1-50 acknowledged 7-7,31-50"
+    expect send("north", "RETURN a 31-50") == "OK a 1-50 acknowledged 7-7,31-50"
+    expect send("north", "RETURN a 25-35") == "OK a 1-50 acknowledged 7-7,25-50"
+    cut_power_and_restart()
+    expect send("north", "REQUEST a 50") == "OK a 1-50 acknowledged 7-7,25-50"
+  })
+}
+
+test "returned numbers never go out again, and a late acknowledgment doesn't bring them back" {
+  with_server(() => {
+    expect send("north", "REQUEST a 50") == "OK a 1-50 offered none"
+    expect send("north", "RETURN a 1-25") == "OK a 1-50 offered 1-25"
+    expect send("north", "RETURN a 26-50") == "OK a 1-50 returned 1-50"
+    expect send("north", "ACK a") == "OK a 1-50 returned 1-50"
+    expect send("north", "REQUEST b 10") == "OK b 51-60 offered none"
+    cut_power_and_restart()
+    expect send("south", "REQUEST a 10") == "OK a 61-70 offered none"
+    expect send("north", "REQUEST a 50") == "OK a 1-50 returned 1-50"
+  })
+}
+
+test "a tablet can return only its own numbers" {
+  with_server(() => {
+    expect send("north", "REQUEST a 10") == "OK a 1-10 offered none"
+    expect send("south", "RETURN a 1-10") == "ERR no_lease"
+    expect send("south", "REQUEST a 10") == "OK a 11-20 offered none"
+    for range in ["1-10", "10-11", "20-21", "1-999999999"] {
+      expect send("south", "RETURN a {range}") == "ERR outside_block"
+    }
+
+    expect send("north", "REQUEST a 10") == "OK a 1-10 offered none"
+    expect send("south", "REQUEST a 10") == "OK a 11-20 offered none"
   })
 }
 
@@ -111,17 +153,17 @@ test "nothing is run without a known token" {
       expect last_words("{first_line}\nREQUEST a 5\n") == "ERR unauthorized\n"
     }
 
-    expect send("north", "REQUEST b 5") == "OK b 1-5 offered"
+    expect send("north", "REQUEST b 5") == "OK b 1-5 offered none"
   })
 }
 
 test "a tablet that's given a new token keeps its leases, and the old token stops working" {
   with_server(() => {
-    expect send("north", "REQUEST a 50") == "OK a 1-50 offered"
+    expect send("north", "REQUEST a 50") == "OK a 1-50 offered none"
     start(["TABLETS=north:a-new-token-for-north"])
     expect last_words("{hello("north")}\n") == "ERR unauthorized\n"
     expect send("new", "HELLO a-new-token-for-north") == "OK north"
-    expect send("new", "REQUEST a 50") == "OK a 1-50 offered"
+    expect send("new", "REQUEST a 50") == "OK a 1-50 offered none"
   })
 }
 
@@ -133,7 +175,7 @@ test "a line that isn't a command ends the connection, and the lines after it ar
     expect last_words("{hello("north")}\n{"x".repeat(257)}\nREQUEST a 5\n")
       == "OK north\nERR bad_command\n"
     expect send("north", "REQUEST b 0") == "ERR bad_argument"
-    expect send("north", "REQUEST b 5\r") == "OK b 1-5 offered"
+    expect send("north", "REQUEST b 5\r") == "OK b 1-5 offered none"
   })
 }
 
@@ -141,13 +183,13 @@ test "a command that's cut off by a lost connection isn't run" {
   with_server(() => {
     expect write_bytes("north", "REQUEST a 5", 1s).bytes().is_empty()
     reconnect()
-    expect send("north", "REQUEST a 50") == "OK a 1-50 offered"
+    expect send("north", "REQUEST a 50") == "OK a 1-50 offered none"
   })
 }
 
 test "a shutdown doesn't wait for an idle tablet" {
   with_server(() => {
-    expect send("north", "REQUEST a 5") == "OK a 1-5 offered"
+    expect send("north", "REQUEST a 5") == "OK a 1-5 offered none"
     since = checkpoint()
     send_sigterm()
     expect since.exit_codes() == [0]

@@ -21,3 +21,21 @@ fn is_key(text: Str) -> Bool {
 pub data Range { first: Number, last: Number } where first <= last
 
 pub fn Range.size(self) -> Int { @last - @first + 1 }
+
+pub fn Range.covers(self, other: Range) -> Bool { @first <= other.first and other.last <= @last }
+
+// Adds `added` to ranges that are in order, and joins it to any that it overlaps or touches.
+pub fn with_range(ranges: [Range], added: Range) -> List<Range> {
+  var earlier = List<Range>(), joined = added, later = List<Range>()
+  for range in ranges {
+    if range.last + 1 < added.first {
+      earlier.push(range)
+    } else if added.last + 1 < range.first {
+      later.push(range)
+    } else {
+      joined = Range { first: min(joined.first, range.first), last: max(joined.last, range.last) }
+    }
+  }
+
+  earlier + [joined] + later
+}

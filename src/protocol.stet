@@ -1,9 +1,12 @@
 // The text of commands and replies. README.md describes them.
 import ./lease { Lease }
-import ./numbers { BlockSize, Key, Range, Tablet }
+import ./numbers { BlockSize, Key, Number, Range, Tablet }
 import ./refusal { Refusal }
 
-pub type Command = request(key: Key, count: BlockSize) | acknowledge(key: Key)
+pub type Command =
+  | request(key: Key, count: BlockSize)
+  | acknowledge(key: Key)
+  | return_numbers(key: Key, unused: Range)
 
 // Returns the token in a connection's first line, or none if that isn't a HELLO.
 pub fn parse_hello(line: [u8]) -> Text? {
@@ -18,6 +21,7 @@ pub fn parse(line: [u8]) -> Command {
   match text.words().list() {
     ["REQUEST", key, count] => :request(parse_key(key), parse_count(count))
     ["ACK", key] => :acknowledge(parse_key(key))
+    ["RETURN", key, unused] => :return_numbers(parse_key(key), parse_range(unused))
     else => fail Refusal.bad_command
   }
 }
@@ -28,14 +32,34 @@ fn parse_count(word: Str) -> BlockSize {
   BlockSize.of(parse_digits(word)) else fail Refusal.bad_argument
 }
 
+fn parse_range(word: Str) -> Range {
+  (first_word, last_word) = word.cut('-')
+  first = parse_number(first_word)
+  last = parse_number(last_word else fail Refusal.bad_argument)
+  if first > last { fail Refusal.bad_argument }
+  Range { first, last }
+}
+
+fn parse_number(word: Str) -> Number {
+  Number.of(parse_digits(word)) else fail Refusal.bad_argument
+}
+
 fn parse_digits(word: Str) -> Int { word.parse_digits(10) else fail Refusal.bad_argument }
 
 pub fn hello_reply(tablet: Tablet) -> Text { "OK {Text(tablet)}\n" }
 
-pub fn lease_reply(key: Key, lease: Lease) -> Text {
-  "OK {key} {range_text(lease.block)} {lease.standing().name}\n"
-}
+pub fn lease_reply(key: Key, lease: Lease) -> Text { "OK {lease_text(key, lease)}\n" }
 
 pub fn refusal_reply(reason: Refusal) -> Text { "ERR {reason.name}\n" }
+
+fn lease_text(key: Key, lease: Lease) -> Text {
+  returned = if lease.returned.is_empty() {
+    "none"
+  } else {
+    lease.returned.map(range_text).join(",")
+  }
+
+  "{key} {range_text(lease.block)} {lease.standing().name} {returned}"
+}
 
 fn range_text(range: Range) -> Text { "{range.first}-{range.last}" }

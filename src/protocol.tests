@@ -10,7 +10,16 @@ test "a key or a count that's malformed or out of range is refused" {
   ) fails :bad_argument
 }
 
+test "a return names the first and the last of its numbers" {
+  expect parse("RETURN a 1-999999999")
+    == :return_numbers("a", Range { first: 1, last: 999_999_999 })
+  malformed = each("5", "5-", "-5", "6-5", "0-5", "1-1000000000", "1-2-3", "1-2,4-5", "a-b")
+  expect parse("RETURN a {malformed}") fails :bad_argument
+}
+
 test "anything else isn't a command" {
-  expect parse(each("", "request a 5", "REQUEST a", "REQUEST a 5 5")) fails :bad_command
+  expect parse(
+    each("", "request a 5", "REQUEST a", "REQUEST a 5 5", "ACK", "RETURN a")
+  ) fails :bad_command
   expect parse([0xff]) fails :bad_command
 }

@@ -66,6 +66,8 @@ fn run(tablet: Tablet, command: Command) -> Text {
   match command {
     :request(key, count) => change_lease(key, state => state.request(tablet, key, count))
     :acknowledge(key) => change_lease(key, state => state.acknowledge(tablet, key))
+    :return_numbers(key, unused) =>
+      change_lease(key, state => state.return_numbers(tablet, key, unused))
   }
 }
 
