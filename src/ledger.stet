@@ -8,6 +8,8 @@ import ./refusal { Refusal }
 // This keeps a tablet that asks in a loop from using up everyone's numbers and memory.
 const max_leases_per_tablet = 10_000
 
+const page_size = 100
+
 // Each tablet has its own keys, and can only reach a lease through its own name.
 type LeaseId = (Tablet, Key)
 
@@ -59,4 +61,16 @@ fn Ledger.edit_lease(edit self, id: LeaseId, make_edit: fn(edit Lease) fails Ref
   // A repeat writes nothing, so it can be answered even when the disk is full.
   if edited != original { @leases.put(id, edited) }
   edited
+}
+
+pub data Page { leases: List<(Key, Lease)>, has_more: Bool }
+
+// Returns the tablet's leases in the order of their keys, from the first key that follows `after`.
+pub fn Ledger.list(self, tablet: Tablet, after: Key?) -> Page {
+  start: LeaseId? = if after is some(key) { (tablet, key) } else { none }
+  rows = @leases.all().under(tablet).after(start).limit(page_size + 1).to_list()
+  Page {
+    leases: rows.first_items(page_size).map(((id, held)) => (id.1, held)),
+    has_more: rows.size > page_size,
+  }
 }

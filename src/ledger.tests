@@ -16,3 +16,17 @@ test "the last number can be leased, but a block is never cut short" {
   expect ledger.request(north, "b", 1) fails :exhausted
   expect ledger.request(north, "a", 10).block.first == 999_999_990
 }
+
+test "leases are listed 100 at a time, and apart from those of a tablet with a longer name" {
+  var ledger = Ledger {}
+  for i in 100..=200 { _ = ledger.request(north, "{i}", 1) }
+  _ = ledger.request(Tablet("north-2"), "300", 1)
+
+  first_page = ledger.list(north, none)
+  expect first_page.leases.map(row => row.0) == List.filled_by(100, i => "{100 + i}")
+  expect first_page.has_more
+  expect ledger.list(north, "199").leases.map(row => row.0) == ["200"]
+
+  exactly_full = ledger.list(north, "100")
+  expect exactly_full.leases.size == 100 and not exactly_full.has_more
+}

@@ -145,6 +145,23 @@ test "a tablet can return only its own numbers" {
   })
 }
 
+// ## Lists
+
+test "a tablet's list has its own leases as they stand, and nobody else's" {
+  with_server(() => {
+    expect send("north", "LIST") == "OK 0 end"
+    for line in ["REQUEST b 10", "REQUEST a 10", "ACK b", "RETURN b 8-10"] {
+      expect send("north", line).starts_with("OK")
+    }
+
+    expect send("south", "REQUEST c 10") == "OK c 21-30 offered none"
+    expect send("north", "LIST") == "OK 2 end\na 11-20 offered none\nb 1-10 acknowledged 8-10"
+    expect send("north", "LIST a") == "OK 1 end\nb 1-10 acknowledged 8-10"
+    expect send("north", "LIST b") == "OK 0 end"
+    expect send("south", "LIST") == "OK 1 end\nc 21-30 offered none"
+  })
+}
+
 // ## Tablets
 
 test "nothing is run without a known token" {

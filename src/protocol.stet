@@ -1,5 +1,6 @@
 // The text of commands and replies. README.md describes them.
 import ./lease { Lease }
+import ./ledger { Page }
 import ./numbers { BlockSize, Key, Number, Range, Tablet }
 import ./refusal { Refusal }
 
@@ -7,6 +8,7 @@ pub type Command =
   | request(key: Key, count: BlockSize)
   | acknowledge(key: Key)
   | return_numbers(key: Key, unused: Range)
+  | list(after: Key?)
 
 // Returns the token in a connection's first line, or none if that isn't a HELLO.
 pub fn parse_hello(line: [u8]) -> Text? {
@@ -22,6 +24,8 @@ pub fn parse(line: [u8]) -> Command {
     ["REQUEST", key, count] => :request(parse_key(key), parse_count(count))
     ["ACK", key] => :acknowledge(parse_key(key))
     ["RETURN", key, unused] => :return_numbers(parse_key(key), parse_range(unused))
+    ["LIST"] => :list(none)
+    ["LIST", after] => :list(parse_key(after))
     else => fail Refusal.bad_command
   }
 }
@@ -49,6 +53,12 @@ fn parse_digits(word: Str) -> Int { word.parse_digits(10) else fail Refusal.bad_
 pub fn hello_reply(tablet: Tablet) -> Text { "OK {Text(tablet)}\n" }
 
 pub fn lease_reply(key: Key, lease: Lease) -> Text { "OK {lease_text(key, lease)}\n" }
+
+pub fn page_reply(page: Page) -> Text {
+  var reply = "OK {page.leases.size} {if page.has_more { "more" } else { "end" }}\n"
+  for (key, held) in page.leases { reply.add("{lease_text(key, held)}\n") }
+  reply
+}
 
 pub fn refusal_reply(reason: Refusal) -> Text { "ERR {reason.name}\n" }
 

@@ -19,7 +19,7 @@ test "a return names the first and the last of its numbers" {
 
 test "anything else isn't a command" {
   expect parse(
-    each("", "request a 5", "REQUEST a", "REQUEST a 5 5", "ACK", "RETURN a")
+    each("", "request a 5", "REQUEST a", "REQUEST a 5 5", "ACK", "RETURN a", "LIST a b")
   ) fails :bad_command
   expect parse([0xff]) fails :bad_command
 }

@@ -68,6 +68,7 @@ fn run(tablet: Tablet, command: Command) -> Text {
     :acknowledge(key) => change_lease(key, state => state.acknowledge(tablet, key))
     :return_numbers(key, unused) =>
       change_lease(key, state => state.return_numbers(tablet, key, unused))
+    :list(after) => protocol.page_reply(database.state().list(tablet, after))
   }
 }
 
