@@ -14,8 +14,10 @@ const page_size = 100
 type LeaseId = (Tablet, Key)
 
 pub type Ledger {
+  // Whether somebody has said where the numbers start. An empty folder opens as a ledger too.
+  pub readonly is_started: Bool = false,
   // No number from here on has been offered. Blocks are only ever cut from this end.
-  next_number: Int where 1 <= it <= max_number + 1 = 1,
+  pub readonly next_number: Int where 1 <= it <= max_number + 1 = 1,
   // A lease is kept forever, so that a repeat of its request is recognized however late it comes.
   leases: store.Table<LeaseId, Lease> = store.Table(),
 }
@@ -26,6 +28,15 @@ pub const database = saved_state.Database<Ledger>.new()
 
 pub Ledger is saved_state.Stored {
   fn rules(_before: Ledger, _after: Ledger, edit _tx: saved_state.Tx) {}
+}
+
+pub data AlreadyPassed { next_number: Int }
+
+// Makes `first` the next number to be offered. Any that this skips are never issued.
+pub fn Ledger.start_at(edit self, first: Number) {
+  if first < @next_number { fail AlreadyPassed { next_number: @next_number } }
+  @next_number = first
+  @is_started = true
 }
 
 // Leases the next `count` numbers, or returns the lease that this request already has.

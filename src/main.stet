@@ -1,17 +1,30 @@
-// Leases blocks of context numbers to an excavation's tablets. README.md describes the protocol.
+// Reads the command line, opens the ledger and starts the listener.
 import cli
 import net
 import system
 import tasks
 import server/config
 import server/listener
+import server/rules
 import server/saved_state
-import ./ledger { database }
+import ./ledger { AlreadyPassed, database }
+import ./numbers { Number }
 import ./talk
 
-data Options is cli.Cli {
+// Leases blocks of context numbers to tablets, and never issues a number twice.
+data Options {
+  ledger: cli.File,  // the folder that holds the ledger
+  action: Action,
+}
+
+Options is cli.Cli { action as "COMMAND" }
+
+type Action =
+  | start_at(number: Number)  // begin a ledger at this number, or skip ahead to it
+  | serve(ServeOptions)       // answer tablets
+
+data ServeOptions {
   listen: net.Address,  // where tablets connect
-  ledger: cli.File,     // the folder that holds the ledger
 }
 
 // The exit code is 2 for a bad setting, 3 if the ledger is in use, 4 if it's damaged, and 1 for any
@@ -19,10 +32,37 @@ data Options is cli.Cli {
 fn main() {
   system.private_file_modes()  // so that this machine's other users can't read what it saves
   given = cli.read<Options>("contexts")
-  tokens = config.tokens_from_env("TABLETS")
   with saved_state.Store = database.open_in(given.ledger.path()) {
-    database.upkeep().run(() => run_listener(given.listen, tokens))
+    match given.action {
+      :start_at(number) => start_at(number)
+      :serve(options) => serve(options.listen)
+    }
   }
+}
+
+fn start_at(first: Number) {
+  database.change(
+    rules.no_caller(),
+    (state, _) => state.start_at(first),
+  ) catch AlreadyPassed(passed) {
+    fail config.exit_error(2, "the ledger is already at {passed.next_number}, and can't go back")
+  }
+
+  database.close()
+  Console.line("the next block starts at {first}")
+}
+
+fn serve(address: net.Address) {
+  // Otherwise a mistyped folder or a disk that isn't mounted would issue every number again.
+  if not database.state().is_started {
+    fail config.exit_error(
+      2,
+      "that folder has no ledger: check --ledger, or use start-at for a new dig",
+    )
+  }
+
+  tokens = config.tokens_from_env("TABLETS")
+  database.upkeep().run(() => run_listener(address, tokens))
 }
 
 fn run_listener(address: net.Address, tokens: config.Tokens) {

@@ -1,6 +1,6 @@
 // These tests run the real main on a simulated network, disk and clock.
 import server/scenarios {
-  checkpoint, close, day, power_loss, send_sigterm, start, wait, write_bytes,
+  checkpoint, close, day, power_loss, run_command, send_sigterm, start, wait, write_bytes,
 }
 
 with scenarios
@@ -8,15 +8,23 @@ with scenarios
 const tablet_names: List<Text> = ["north", "south"]
 const tablets = "TABLETS=north:the-token-of-north,south:the-token-of-south"
 
-// Starts the server, and runs the scene with a connection for each tablet, named after it.
+// Starts the server on a new ledger, and runs the scene with a connection for each tablet, named
+// after it.
 fn with_server(scene: fn()) {
+  with_empty_disk(() => {
+    expect run_command("--ledger ledger start-at 1").exit_code == 0
+    start([])
+    for tablet in tablet_names { connect(tablet, tablet) }
+    scene()
+  })
+}
+
+fn with_empty_disk(scene: fn()) {
   scenarios.run(
     main,
-    settings: [tablets, "--listen", "127.0.0.1:8090", "--ledger", "ledger"],
-    () => {
-      for tablet in tablet_names { connect(tablet, tablet) }
-      scene()
-    },
+    autostart: false,
+    settings: [tablets, "--ledger", "ledger", "serve", "--listen", "127.0.0.1:8090"],
+    scene,
   )
 }
 
@@ -181,6 +189,51 @@ test "a tablet that's given a new token keeps its leases, and the old token stop
     expect last_words("{hello("north")}\n") == "ERR unauthorized\n"
     expect send("new", "HELLO a-new-token-for-north") == "OK north"
     expect send("new", "REQUEST a 50") == "OK a 1-50 offered none"
+  })
+}
+
+// ## Starting a ledger
+
+test "a dig can start after the numbers that it has used on paper" {
+  with_empty_disk(() => {
+    expect run_command("--ledger ledger start-at {each("0", "1000000000")}").exit_code == 2
+    expect run_command("--ledger ledger start-at 4001").stdout == "the next block starts at 4001\n"
+    start([])
+    connect("north", "north")
+    expect send("north", "REQUEST a 50") == "OK a 4001-4050 offered none"
+  })
+}
+
+test "a mistyped folder doesn't start the numbers again, however often it's tried" {
+  with_server(() => {
+    send_sigterm()
+    for _ in 0..2 {
+      attempt = run_command("--ledger legder serve --listen 127.0.0.1:8090")
+      expect attempt.exit_code == 2 and attempt.stderr.contains("that folder has no ledger")
+    }
+  })
+}
+
+test "a ledger can skip ahead and keep its leases, but can't go back" {
+  with_server(() => {
+    expect send("north", "REQUEST a 50") == "OK a 1-50 offered none"
+    send_sigterm()
+    back = run_command("--ledger ledger start-at 50")
+    expect back.exit_code == 2 and back.stderr.contains("already at 51")
+    expect run_command("--ledger ledger start-at 1000").exit_code == 0
+
+    start([])
+    reconnect()
+    expect send("north", "REQUEST a 50") == "OK a 1-50 offered none"
+    expect send("north", "REQUEST b 50") == "OK b 1000-1049 offered none"
+  })
+}
+
+test "a second process can't use a ledger that's being served" {
+  with_server(() => {
+    action = each("serve --listen 127.0.0.1:8091", "start-at 1000")
+    expect run_command("--ledger ledger {action}").exit_code == 3
+    expect send("north", "REQUEST a 50") == "OK a 1-50 offered none"
   })
 }
 
