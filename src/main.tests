@@ -1,6 +1,8 @@
 // These tests run the real main on a simulated network, disk and clock.
+import tasks
 import server/scenarios {
-  checkpoint, close, day, power_loss, run_command, send_sigterm, start, wait, write_bytes,
+  checkpoint, close, day, power_loss, run_command, send_sigterm, set_disk_fault, start, wait,
+  write_bytes,
 }
 
 with scenarios
@@ -264,5 +266,106 @@ test "a shutdown doesn't wait for an idle tablet" {
     send_sigterm()
     expect since.exit_codes() == [0]
     expect checkpoint().at - since.at < 1000
+  })
+}
+
+// ## Races and failures
+
+// Connects one client for each line, and then sends all of the lines at once, in many orders.
+fn race(tablet: Str, lines: [Str]) -> List<Text> {
+  for i in 0..lines.size { connect("racer-{i}", tablet) }
+  simulate(only: [], () => tasks.map_index(lines.size, i => send("racer-{i}", lines[i])))
+}
+
+// Returns the block in a reply such as "OK a 1-50 offered none".
+fn block_in(reply: Str) -> Text { reply.words().get(2) else panic("the reply has no block") }
+
+test "requests that arrive together get different numbers" {
+  with_server(() => {
+    replies = race("north", ["REQUEST a 2", "REQUEST b 2", "REQUEST c 2"])
+    expect replies.map(reply => block_in(reply)).sorted() == ["1-2", "3-4", "5-6"]
+  })
+}
+
+test "a retry that overtakes its request gets the same block" {
+  with_server(() => {
+    replies = race("north", ["REQUEST a 5", "REQUEST a 5", "REQUEST a 5"])
+    expect replies.all(reply => reply == "OK a 1-5 offered none")
+    expect send("south", "REQUEST a 5") == "OK a 6-10 offered none"
+  })
+}
+
+test "an acknowledgment and returns that arrive together all count" {
+  with_server(() => {
+    expect send("north", "REQUEST a 9") == "OK a 1-9 offered none"
+    _ = race("north", ["RETURN a 2-3", "ACK a", "RETURN a 7-9"])
+    expect send("north", "LIST") == "OK 1 end\na 1-9 acknowledged 2-3,7-9"
+  })
+}
+
+// This runs many times, each with a different fault: a crash, a power cut, a full disk or a failed
+// sync, at each write and sync in turn. The retry and the list could each leak an unsaved offer.
+test "whatever fails, a block that a tablet has heard of stays with that tablet" {
+  with_server(() => {
+    for connection in ["retry", "reader"] { connect(connection, "north") }
+    (reply, retried, listed) = simulate(
+      () => tasks.all(
+        () => send("north", "REQUEST a 5"),
+        () => send("retry", "REQUEST a 5"),
+        () => send("reader", "LIST"),
+      )
+    )
+    was_heard = [reply, retried, listed].any(heard => heard.contains("a 1-5"))
+
+    reconnect()
+    other_block = block_in(send("south", "REQUEST b 5"))
+    cut_power_and_restart()
+    own_block = block_in(send("north", "REQUEST a 5"))
+    was_saved = own_block == "1-5" and other_block == "6-10"
+    was_dropped = other_block == "1-5" and own_block == "6-10"
+    expect was_saved or (was_dropped and not was_heard)
+    expect block_in(send("south", "REQUEST b 5")) == other_block
+  })
+}
+
+test "whatever fails, a confirmed acknowledgment or return is kept" {
+  with_server(() => {
+    expect send("north", "REQUEST a 9") == "OK a 1-9 offered none"
+    (line, changed) =
+      each(("ACK a", "OK a 1-9 acknowledged none"), ("RETURN a 5-9", "OK a 1-9 offered 5-9"))
+    reply = simulate(() => send("north", line))
+
+    cut_power_and_restart()
+    now = send("north", "REQUEST a 9")
+    expect now == changed or (now == "OK a 1-9 offered none" and reply != changed)
+    expect send("north", line) == changed
+  })
+}
+
+test "on a full disk nothing new is offered, and repeats and lists are still answered" {
+  with_server(() => {
+    expect send("north", "REQUEST a 9") == "OK a 1-9 offered none"
+    repeats = ["ACK a", "RETURN a 5-9", "REQUEST a 9"]
+    for line in repeats { expect send("north", line).starts_with("OK") }
+
+    set_disk_fault(:full)
+    expect last_words("{hello("south")}\nREQUEST b 5\n") == "OK south\nERR try_again\n"
+    expect send("south", "LIST") == "OK 0 end"
+    for line in repeats { expect send("north", line) == "OK a 1-9 acknowledged 5-9" }
+
+    set_disk_fault(:ok)
+    expect send("south", "REQUEST b 5") == "OK b 10-14 offered none"
+  })
+}
+
+test "a tablet that loses its connection before the offer arrives gets it by asking again" {
+  with_server(() => {
+    set_disk_fault(:slow(2s))
+    expect write_bytes("north", "REQUEST a 5\n", 1s).bytes().is_empty()
+    reconnect()
+    wait(5s)
+    set_disk_fault(:ok)
+    expect send("south", "REQUEST a 5") == "OK a 6-10 offered none"
+    expect send("north", "REQUEST a 5") == "OK a 1-5 offered none"
   })
 }
