@@ -369,3 +369,94 @@ test "a tablet that loses its connection before the offer arrives gets it by ask
     expect send("north", "REQUEST a 5") == "OK a 1-5 offered none"
   })
 }
+
+// ## A plain model
+
+// With so few tablets, keys and numbers, random steps often meet.
+type Caller = north | south
+type Label = a | b | c
+type Count = Int where 1 <= it <= 6
+type Low = Int where 1 <= it <= 12
+
+type Step =
+  | request(Caller, Label, Count)
+  | acknowledge(Caller, Label)
+  | give_back(Caller, Label, Low, Count)
+  | power_cut
+
+type Steps = List<Step> where it.size <= 24
+
+// The model has a tag for each number that was ever offered, and number n is at index n - 1.
+data Tag { owner: Caller, key: Label, is_acknowledged: Bool = false, is_returned: Bool = false }
+type Model { tags: List<Tag> = [] }
+
+fn Model.numbers_of(self, owner: Caller, key: Label) -> List<Int> {
+  List
+    .filled_by(@tags.size, i => i + 1)
+    .filter(n => @tags[n - 1].owner == owner and @tags[n - 1].key == key)
+}
+
+fn Model.describe(self, owner: Caller, key: Label) -> Text {
+  held = @numbers_of(owner, key)
+  returned = held.filter(n => @tags[n - 1].is_returned)
+  var standing = "offered", runs = ""
+  if @tags[held[0] - 1].is_acknowledged { standing = "acknowledged" }
+  if returned == held { standing = "returned" }
+  for n in returned {
+    if not returned.has(n - 1) {
+      runs.add(if runs == "" { "{n}" } else { ",{n}" })
+    }
+
+    if not returned.has(n + 1) { runs.add("-{n}") }
+  }
+
+  if runs == "" { runs = "none" }
+  "{key.name} {held[0]}-{held[held.size - 1]} {standing} {runs}"
+}
+
+fn Model.request(edit self, owner: Caller, key: Label, count: Count) -> Text {
+  if @numbers_of(owner, key).is_empty() { @tags.grow_by(count, Tag { owner, key }) }
+  if @numbers_of(owner, key).size != count { return "ERR key_reused" }
+  "OK {@describe(owner, key)}"
+}
+
+fn Model.acknowledge(edit self, owner: Caller, key: Label) -> Text {
+  held = @numbers_of(owner, key)
+  if held.is_empty() { return "ERR no_lease" }
+  for n in held { @tags[n - 1].is_acknowledged = true }
+  "OK {@describe(owner, key)}"
+}
+
+fn Model.give_back(edit self, owner: Caller, key: Label, unused: [Int]) -> Text {
+  held = @numbers_of(owner, key)
+  if held.is_empty() { return "ERR no_lease" }
+  if not unused.all(n => held.has(n)) { return "ERR outside_block" }
+  for n in unused { @tags[n - 1].is_returned = true }
+  "OK {@describe(owner, key)}"
+}
+
+fn Model.list(self, owner: Caller) -> Text {
+  keys = Label.all.filter(key => not @numbers_of(owner, key).is_empty())
+  "OK {keys.size} end" + keys.map(key => "\n{@describe(owner, key)}").join("")
+}
+
+test "the server agrees with a tag on every number" (steps: Steps) {
+  with_server(() => {
+    var model = Model {}
+    for step in steps {
+      match step {
+        :request(caller, key, count) => expect send(caller.name, "REQUEST {key.name} {count}")
+          == model.request(caller, key, count)
+        :acknowledge(caller, key) =>
+          expect send(caller.name, "ACK {key.name}") == model.acknowledge(caller, key)
+        :give_back(caller, key, first, count) => {
+          reply = send(caller.name, "RETURN {key.name} {first}-{first + count - 1}")
+          expect reply == model.give_back(caller, key, List.filled_by(count, i => first + i))
+        }
+        :power_cut => cut_power_and_restart()
+      }
+
+      for caller in Caller.all { expect send(caller.name, "LIST") == model.list(caller) }
+    }
+  })
+}
