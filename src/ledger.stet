@@ -27,8 +27,54 @@ pub Ledger is store.Tables
 pub const database = saved_state.Database<Ledger>.new()
 
 pub Ledger is saved_state.Stored {
-  fn rules(_before: Ledger, _after: Ledger, edit _tx: saved_state.Tx) {}
+  // This runs after every change, and nothing is saved if a rule is broken. Each `proved require`
+  // shows that no command can break one.
+  fn rules(before: Ledger, after: Ledger, edit tx: saved_state.Tx) {
+    moves_forward =
+      tx.keeps_rule("the next number never goes back", after.next_number >= before.next_number)
+    proved require moves_forward
+
+    blocks_are_fresh = tx.keeps_rule(
+      "a new lease has only numbers that this change used up",
+      after.leases.all_changes(before.leases, (_, was, now) => match (was, now) {
+        (none, some(added)) =>
+          before.next_number <= added.block.first and added.block.last < after.next_number
+        else => true
+      }),
+    )
+    proved require blocks_are_fresh
+
+    leases_last = tx.keeps_rule(
+      "a lease keeps its tablet, its key, its block and its acknowledgment",
+      after.leases.all_changes(before.leases, (_, was, now) => match (was, now) {
+        (none, _) => true
+        (some(_), none) => false
+        (some(earlier), some(later)) =>
+          later.block == earlier.block and (later.is_acknowledged or not earlier.is_acknowledged)
+      }),
+    )
+    proved require leases_last
+
+    if not tx.skips_proof {
+      proved require if before.is_sound() { after.is_sound() }
+    }
+  }
 }
+
+// **No number is in two leases,** and no number in a lease is still waiting to be offered. A new
+// ledger is like that, and `rules` has every change keep it so.
+spec fn Ledger.is_sound(self) -> Bool {
+  (every id: LeaseId {
+    if @leases.row(id) is some(held) { held.block.last < @next_number }
+  })
+    and (every one: LeaseId, other: LeaseId {
+      if one != other and @leases.row(one) is some(a) and @leases.row(other) is some(b) {
+        a.block.last < b.block.first or b.block.last < a.block.first
+      }
+    })
+}
+
+pub proof fn new_ledger_is_sound() { claim Ledger {}.is_sound() }
 
 pub data AlreadyPassed { next_number: Int }
 

@@ -30,3 +30,48 @@ test "leases are listed 100 at a time, and apart from those of a tablet with a l
   exactly_full = ledger.list(north, "100")
   expect exactly_full.leases.size == 100 and not exactly_full.has_more
 }
+
+// ## The rules for every change
+// These tests break each rule on purpose, which no command does.
+
+// Returns whether this edit could be saved, to a ledger in which north has acknowledged 1-10.
+fn is_allowed(make_edit: fn(edit Ledger)) -> Bool {
+  var before = Ledger {}
+  _ = before.request(north, "a", 10)
+  _ = before.acknowledge(north, "a")
+
+  var after = copy before, tx = saved_state.fake_tx("", Moment.epoch())
+  make_edit(edit after)
+  saved_state.run_rules(before, after, edit tx)
+  tx.broken_rule is none
+}
+
+fn can_add(first: Number, last: Number, next_number: Number) -> Bool {
+  is_allowed(ledger => {
+    ledger.leases.put((south, "a"), Lease(Range { first, last }))
+    ledger.next_number = next_number
+  })
+}
+
+test "the next number can't go back" {
+  expect is_allowed(ledger => { ledger.next_number = 12 })
+  expect not is_allowed(ledger => { ledger.next_number = 10 })
+}
+
+test "a new lease can't have a number that was offered before, or that could be offered later" {
+  expect can_add(11, 20, next_number: 21)
+  expect not can_add(10, 20, next_number: 21)
+  expect not can_add(11, 21, next_number: 21)
+}
+
+test "a lease can't be removed, be given another block or lose its acknowledgment" {
+  expect not is_allowed(ledger => ledger.leases.remove((north, "a")))
+  expect not is_allowed(ledger => ledger.leases.put((north, "a"), Lease(Range {
+    first: 1,
+    last: 10,
+  })))
+
+  var shorter = Lease(Range { first: 1, last: 9 })
+  shorter.acknowledge()
+  expect not is_allowed(ledger => ledger.leases.put((north, "a"), shorter))
+}
