@@ -87,6 +87,31 @@ pub fn Ledger.start_at(edit self, first: Number) {
 
 // Leases the next `count` numbers, or returns the lease that this request already has.
 pub fn Ledger.request(edit self, tablet: Tablet, key: Key, count: BlockSize) -> Lease {
+  // **A repeat** gets its lease as it stands, and uses up nothing.
+  claim if (old @leases).row((tablet, key)) is some(original) {
+    identical(self, old self)
+      and succeeds == (original.block.last - original.block.first + 1 == count)
+  }
+
+  // A new request gets the next `count` numbers, unless they or the tablet's quota have run out.
+  claim if (old @leases).row((tablet, key)) is none {
+    succeeds
+        == (old @next_number + count - 1 <= 999_999_999
+          and (old @leases).count_under(tablet) < 10_000)
+      and if succeeds {
+        result.block.first == old @next_number
+          and result.block.last == old @next_number + count - 1
+          and not result.is_acknowledged
+          and result.returned.is_empty()
+      }
+  }
+
+  claim if succeeds {
+    @saves_only(old self, (tablet, key), result)
+  } else {
+    identical(self, old self)
+  }
+
   if @leases.get((tablet, key)) is some(original) {
     if original.block.size() != count { fail Refusal.key_reused }
     return original
@@ -102,11 +127,40 @@ pub fn Ledger.request(edit self, tablet: Tablet, key: Key, count: BlockSize) -> 
 
 // Records that the tablet has received its block, and returns the lease.
 pub fn Ledger.acknowledge(edit self, tablet: Tablet, key: Key) -> Lease {
+  claim succeeds == ((old @leases).row((tablet, key)) is not none)
+  claim if succeeds {
+    (old @leases).row((tablet, key)) is some(held)
+      and result.is_acknowledged
+      and result.block == held.block
+      and result.returned == held.returned
+  }
+
+  claim if succeeds {
+    @saves_only(old self, (tablet, key), result)
+  } else {
+    identical(self, old self)
+  }
+
   @edit_lease((tablet, key), held => held.acknowledge())
 }
 
 // Records that the tablet won't use these numbers, and returns the lease.
 pub fn Ledger.return_numbers(edit self, tablet: Tablet, key: Key, unused: Range) -> Lease {
+  // **A tablet can return its own numbers,** and no others.
+  claim succeeds
+    == ((old @leases).row((tablet, key)) is some(held)
+      and held.block.first <= unused.first
+      and unused.last <= held.block.last)
+  claim if succeeds {
+    (old @leases).row((tablet, key)) is some(held) and result.is_after_return(held, unused)
+  }
+
+  claim if succeeds {
+    @saves_only(old self, (tablet, key), result)
+  } else {
+    identical(self, old self)
+  }
+
   @edit_lease((tablet, key), held => held.return_numbers(unused))
 }
 
@@ -120,10 +174,18 @@ fn Ledger.edit_lease(edit self, id: LeaseId, make_edit: fn(edit Lease) fails Ref
   edited
 }
 
+// Whether the ledger has `answer` under this id, and every other lease is as it was `before`.
+spec fn Ledger.saves_only(self, before: Ledger, id: LeaseId, answer: Lease) -> Bool {
+  @leases.row(id) == some(answer) and @leases.differs_only_at(before.leases, id)
+}
+
 pub data Page { leases: List<(Key, Lease)>, has_more: Bool }
 
 // Returns the tablet's leases in the order of their keys, from the first key that follows `after`.
 pub fn Ledger.list(self, tablet: Tablet, after: Key?) -> Page {
+  // A tablet is shown only its own leases, as they stand.
+  claim every shown in result.leases { @leases.row((tablet, shown.0)) == some(shown.1) }
+
   start: LeaseId? = if after is some(key) { (tablet, key) } else { none }
   rows = @leases.all().under(tablet).after(start).limit(page_size + 1).to_list()
   Page {

@@ -24,10 +24,26 @@ pub fn Range.size(self) -> Int { @last - @first + 1 }
 
 pub fn Range.covers(self, other: Range) -> Bool { @first <= other.first and other.last <= @last }
 
+pub spec fn includes(ranges: [Range], number: Int) -> Bool {
+  ranges.any(range => range.first <= number <= range.last)
+}
+
 // Adds `added` to ranges that are in order, and joins it to any that it overlaps or touches.
 pub fn with_range(ranges: [Range], added: Range) -> List<Range> {
+  claim every number: Int {
+    includes(result, number) == (includes(ranges, number) or added.first <= number <= added.last)
+  }
+
   var earlier = List<Range>(), joined = added, later = List<Range>()
-  for range in ranges {
+  for done, range in ranges {
+    invariant joined.first <= added.first and added.last <= joined.last
+    invariant every number: Int {
+      (includes(earlier, number)
+          or joined.first <= number <= joined.last
+          or includes(later, number))
+        == (includes(ranges[..done], number) or added.first <= number <= added.last)
+    }
+
     if range.last + 1 < added.first {
       earlier.push(range)
     } else if added.last + 1 < range.first {
