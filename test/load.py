@@ -1,0 +1,143 @@
+#!/usr/bin/env python3
+"""Runs the built server on real sockets and a real disk: kills under load, and the largest sizes."""
+import itertools
+import os
+import signal
+import socket
+import subprocess
+import threading
+from concurrent.futures import ThreadPoolExecutor
+
+PROGRAM, PORT = os.environ["PROGRAM"], int(os.environ["PORT"])
+TOKENS = {f"tablet-{i}": os.urandom(16).hex() for i in range(40)}
+
+
+class Server:
+    """Serves a ledger for the length of a `with`, and then kills the server if it's still up."""
+
+    def __init__(self, ledger):
+        tablets = ",".join(f"{name}:{token}" for name, token in TOKENS.items())
+        self.process = subprocess.Popen(
+            [PROGRAM, "--ledger", ledger, "serve", "--listen", f"127.0.0.1:{PORT}"],
+            env={**os.environ, "TABLETS": tablets},
+            stdout=subprocess.PIPE,
+        )
+
+    def __enter__(self):
+        assert self.process.stdout.readline().startswith(b"listening on")
+        return self.process
+
+    def __exit__(self, *_):
+        self.process.kill()
+        self.process.wait()
+
+
+class Tablet:
+    def __init__(self, name):
+        self.socket = socket.create_connection(("127.0.0.1", PORT), timeout=60)
+        self.replies = self.socket.makefile("r")
+        assert self.ask(f"HELLO {TOKENS[name]}") == ["OK", name]
+
+    def read(self):
+        line = self.replies.readline()
+        if not line.endswith("\n"):
+            raise ConnectionError("the server hung up")
+        return line.split()
+
+    def ask(self, line):
+        self.socket.sendall(f"{line}\n".encode())
+        return self.read()
+
+    def leases(self):
+        """Reads every page, and returns each key's block, standing and returned ranges."""
+        found, command = {}, "LIST"
+        while True:
+            status, count, ending = self.ask(command)
+            assert status == "OK"
+            for _ in range(int(count)):
+                key, *lease = self.read()
+                assert key not in found
+                found[key] = lease
+            if ending == "end":
+                return found
+            command = f"LIST {key}"
+
+
+def start_ledger(ledger, first):
+    subprocess.run([PROGRAM, "--ledger", ledger, "start-at", str(first)], check=True)
+
+
+def ends(block):
+    first, last = block.split("-")
+    return int(first), int(last)
+
+
+def check_kills_under_load():
+    """Every tablet asks for blocks as fast as it can, and the server is killed three times."""
+    start_ledger("busy", 1)
+    heard = {name: {} for name in TOKENS}
+
+    def ask_until_killed(name, tablet, progress):
+        try:
+            # This begins with the request that the last kill left unanswered.
+            for i in itertools.count(len(heard[name])):
+                status, key, block, *_ = tablet.ask(f"REQUEST k{i} {1 + i % 50}")
+                assert status == "OK"
+                heard[name][key] = block
+                progress.release()
+        except ConnectionError:
+            pass
+
+    for _ in range(3):
+        progress = threading.Semaphore(0)
+        with ThreadPoolExecutor(len(TOKENS)) as pool, Server("busy"):
+            tablets = {name: Tablet(name) for name in TOKENS}
+            runs = [pool.submit(ask_until_killed, *each, progress) for each in tablets.items()]
+            for _ in range(1000):
+                assert progress.acquire(timeout=60)
+        for run in runs:
+            run.result()
+
+    with Server("busy") as server:
+        blocks = []
+        for name in TOKENS:
+            saved = Tablet(name).leases()
+            assert all(saved[key][0] == block for key, block in heard[name].items())
+            assert len(saved) - len(heard[name]) in (0, 1)
+            blocks += [ends(lease[0]) for lease in saved.values()]
+        blocks.sort()
+        assert all(a[1] + 1 == b[0] for a, b in zip(blocks, blocks[1:]))
+
+        server.send_signal(signal.SIGTERM)
+        assert server.wait(timeout=10) == 0
+
+
+def check_largest_sizes():
+    """One tablet fills its quota with the last numbers, and breaks up a whole page of its leases."""
+    start_ledger("large", 990_000_000)
+    keys = [f"{i:064}" for i in range(10_000)]
+    expected = {}
+
+    def lease_and_break_up(own_keys):
+        tablet = Tablet("tablet-0")
+        for key in own_keys:
+            status, _, *expected[key] = tablet.ask(f"REQUEST {key} 1000")
+            assert status == "OK"
+
+        first, last = ends(expected[own_keys[0]][0])
+        unused = [f"{number}-{number}" for number in range(first, last, 2)]
+        for each in unused:
+            assert tablet.ask(f"RETURN {own_keys[0]} {each}")[0] == "OK"
+        expected[own_keys[0]][2] = ",".join(unused)
+
+    with Server("large"), ThreadPoolExecutor(100) as pool:
+        list(pool.map(lease_and_break_up, [keys[i::100] for i in range(100)]))
+
+    with Server("large"):
+        assert Tablet("tablet-0").leases() == expected
+        assert Tablet("tablet-0").ask("REQUEST more 1") == ["ERR", "over_quota"]
+        assert Tablet("tablet-1").ask("REQUEST more 1") == ["ERR", "exhausted"]
+
+
+check_kills_under_load()
+check_largest_sizes()
