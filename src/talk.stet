@@ -15,6 +15,9 @@ import ./refusal { Refusal }
 
 const max_line_size = 256
 
+// A page of leases with every other number returned is 1 MB of text, and takes this much to build.
+const max_page_memory = 3 << 20
+
 pub const options: listener.Options = listener.Options {
   request_read_timeout: 30s,
   shutdown_timeout: 4s,
@@ -45,11 +48,12 @@ fn answer_commands(edit connection: listener.Connection, tablet: Tablet) {
   loop {
     connection.mark_idle()  // A shutdown doesn't wait for a connection that is between commands.
     line = connection.read_line(max_line_size)
-    reply = run(tablet, protocol.parse(line)) catch e {
+    reply = run(edit connection, tablet, protocol.parse(line)) catch e {
       match e {
         // The client may be speaking another protocol, so its later lines mustn't run as commands.
         Refusal(:bad_command) => return connection.send(protocol.refusal_reply(:bad_command))
         Refusal(reason) => protocol.refusal_reply(reason)
+        listener.EndReason(reason) => fail reason
         error.Error(failure) => {
           Log.line("can't save a change: {failure}")
           return connection.send(protocol.refusal_reply(:try_again))
@@ -62,13 +66,16 @@ fn answer_commands(edit connection: listener.Connection, tablet: Tablet) {
 }
 
 // Returns the reply.
-fn run(tablet: Tablet, command: Command) -> Text {
+fn run(edit connection: listener.Connection, tablet: Tablet, command: Command) -> Text {
   match command {
     :request(key, count) => change_lease(key, state => state.request(tablet, key, count))
     :acknowledge(key) => change_lease(key, state => state.acknowledge(tablet, key))
     :return_numbers(key, unused) =>
       change_lease(key, state => state.return_numbers(tablet, key, unused))
-    :list(after) => protocol.page_reply(database.state().list(tablet, after))
+    :list(after) => {
+      connection.reserve_memory(max_page_memory)
+      protocol.page_reply(database.state().list(tablet, after))
+    }
   }
 }
 
