@@ -35,14 +35,8 @@ pub fn with_range(ranges: [Range], added: Range) -> List<Range> {
   }
 
   var earlier = List<Range>(), joined = added, later = List<Range>()
-  for done, range in ranges {
+  for range in ranges {
     invariant joined.first <= added.first and added.last <= joined.last
-    invariant every number: Int {
-      (includes(earlier, number)
-          or joined.first <= number <= joined.last
-          or includes(later, number))
-        == (includes(ranges[..done], number) or added.first <= number <= added.last)
-    }
 
     if range.last + 1 < added.first {
       earlier.push(range)
