@@ -12,3 +12,10 @@
 4. Only my tablet can see, acknowledge or return my numbers.
 5. A return gives up exactly the numbers that I name, and a refused command changes nothing.
 6. My lease stays mine however long I'm offline. Its block never changes, and an acknowledgment or a return is never undone.
+
+## Other rules
+- Commands and keys are case-sensitive, and a blank line is a bad command.
+- A line that's cut off before its line break isn't run, and one that takes over 30 seconds to arrive ends the connection.
+- Returning numbers doesn't acknowledge a lease, and returned leases still count toward the quota.
+- A repeated request is answered even at the quota, after the numbers have run out, or on a full disk.
+- Only one process can use a ledger at a time, so stop the server before `start-at`. The second exits with 3.

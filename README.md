@@ -1,3 +1,74 @@
 # Trench context numbers
 
 A TCP server that leases blocks of context numbers to an excavation's tablets, so that they can number what they find while they're offline. It never issues a number twice.
+
+## Running it
+Build it with `stet release`. Then begin a ledger, which is done once for each dig, give each tablet a name and a random token, and serve:
+
+    out/main --ledger ledger start-at 1
+    NORTH=$(openssl rand -hex 16) SOUTH=$(openssl rand -hex 16)
+    TABLETS=north:$NORTH,south:$SOUTH out/main --ledger ledger serve --listen 127.0.0.1:7000 &
+
+Once it's listening, play a tablet in bash:
+
+    exec 3<>/dev/tcp/127.0.0.1/7000
+    printf '%s\n' "HELLO $NORTH" "REQUEST mon-1 50" "ACK mon-1" "RETURN mon-1 31-50" "REQUEST mon-1 50" "LIST" >&3
+    head -n 7 <&3
+
+It prints:
+
+    OK north
+    OK mon-1 1-50 offered none
+    OK mon-1 1-50 acknowledged none
+    OK mon-1 1-50 acknowledged 31-50
+    OK mon-1 1-50 acknowledged 31-50
+    OK 1 end
+    mon-1 1-50 acknowledged 31-50
+
+- **For real tablets,** listen on the site network's address. Tokens aren't encrypted on the way, so use a network that you trust, or a VPN.
+- **To add a tablet or change a token,** change TABLETS and restart. Leases belong to the name, so give a replacement tablet a new name unless it has the old one's records.
+- **If some numbers are already used on paper,** give `start-at` a higher one. `serve` refuses a folder where no ledger was begun, so a mistyped path can't start again from 1.
+- **If you lose the ledger or restore an old copy,** the server can't know what it offered since. Before you serve, run `start-at` with a number well above any that a tablet could hold. It can skip ahead, and never goes back.
+
+## The protocol
+A command is a line of words, at most 256 bytes long, and ends with LF or CR LF. The first has to be HELLO.
+
+| Command | Reply | What it does |
+|-|-|-|
+| `HELLO token` | `OK name` | Says which tablet this is |
+| `REQUEST key count` | `OK lease` | Leases the next 1 to 1,000 numbers. A repeat gets the original lease as it stands now |
+| `ACK key` | `OK lease` | Records that the block arrived |
+| `RETURN key first-last` | `OK lease` | Records that these numbers won't be used. For one number, write `7-7` |
+| `LIST` or `LIST key` | `OK n end` or `OK n more`, and then n leases, one on each line | Lists up to 100 of the tablet's leases, in the ASCII order of their keys. After `more`, send the last key for the next page |
+
+A **key** is the tablet's own name for a request: 1 to 64 letters, digits, `-`, `_` or `.`. Save it before you send it, and never use it for another request. A UUID will do. Every command after HELLO is safe to send again, so if no reply comes, reconnect and repeat it.
+
+A **lease** is four words: its key, its block, its standing, and the ranges that were returned, as in `7-7,31-50` or `none`. The standing is `offered`, then `acknowledged`, or `returned` once the whole block has been. Leases never expire. A tablet may use its numbers as soon as they're offered, and may return them without acknowledging first.
+
+| Refusal | Why |
+|-|-|
+| `ERR bad_argument` | A key, a count or a range is malformed or out of range |
+| `ERR key_reused` | The key belongs to a request for a different count |
+| `ERR no_lease` | This tablet has no lease with that key |
+| `ERR outside_block` | Some of the numbers aren't in that lease, so none were returned |
+| `ERR over_quota` | The tablet has had 10,000 leases |
+| `ERR exhausted` | The block would go past 999,999,999 |
+| `ERR unauthorized` | The first line wasn't HELLO with a known token |
+| `ERR bad_command` | The line isn't a command |
+| `ERR try_again` | The server is busy, is stopping or can't save. The command may have taken effect, so repeat it later |
+
+The server hangs up after the last three, and on a tablet that's silent for a minute.
+
+## What's proved
+These are about the ledger, and assume that the library which stores it works as it says. The first two cover every change that the program can save.
+- No number is in two leases. A new lease has only numbers above all that were offered before, whether or not those were acknowledged or returned.
+- A lease is never removed, and keeps its tablet, its key, its block and its acknowledgment.
+- A repeated request gets its lease as it stands, and changes nothing. A new one gets the next numbers, as many as it asked for, unless they or the tablet's quota have run out.
+- A return succeeds exactly when all of its numbers are in that tablet's lease with that key. It adds just those numbers to the ones that were returned. An acknowledgment succeeds exactly when the tablet has that lease, and changes nothing else in it.
+- A request, an acknowledgment or a return changes no other lease, and changes nothing if the ledger refuses it.
+- A list has only the tablet's own leases, as they stand.
+
+## What's only tested
+- That nothing is answered before it's on disk, and that it survives a crash, a power cut or a failing disk. Those are simulated, and the built server is also killed under load.
+- That a token leads to the right tablet, that each line runs the right command, and the text of the replies, including the standing and how returned ranges are joined. Random sessions are compared with a plain model.
+- That a list leaves out no lease, that commands which arrive together all count, and that `serve` refuses a folder with no ledger.
