@@ -12,12 +12,29 @@ pub type Lease {
   // again.
   pub readonly returned: List<Range> = [],
 }
+  // The returned ranges are inside the block and in order, and no two of them overlap or touch.
+  claim every range in @returned { @block.first <= range.first and range.last <= @block.last }
+  claim every i in 1..@returned.size { @returned[i - 1].last + 1 < @returned[i].first }
 
 pub Lease is Equal, store.Row
 
 pub fn Lease.new(block: Range) -> Lease { Lease { block } }
 
 pub fn Lease.standing(self) -> Standing {
+  // It's `returned` exactly when every number has been, however many returns that took.
+  claim (result == :returned)
+    == every number in @block.first..=@block.last { includes(@returned, number) }
+  claim if result != :returned { (result == :acknowledged) == @is_acknowledged }
+
+  // Short of the whole block, the first number is missing, or the one after the first range is.
+  proof numbers.joined_if_neighbors_are(@returned)
+  prove if @returned.size > 0 {
+    not includes(@returned, @returned[0].last + 1)
+      and (includes(@returned, @block.first) == (@returned[0].first == @block.first))
+  }
+
+  prove if @returned.is_empty() { not includes(@returned, @block.first) }
+
   if @returned == [@block] {
     :returned
   } else if @is_acknowledged {
@@ -35,6 +52,7 @@ pub fn Lease.return_numbers(edit self, unused: Range) {
   claim if succeeds { @is_after_return(old self, unused) } else { self == old self }
 
   if not @block.covers(unused) { fail Refusal.outside_block }
+  proof numbers.joined_if_neighbors_are(@returned)
   @returned = numbers.with_range(@returned, unused)
 }
 

@@ -28,15 +28,43 @@ pub spec fn includes(ranges: [Range], number: Int) -> Bool {
   ranges.any(range => range.first <= number <= range.last)
 }
 
+// Whether the ranges are in order, and no two of them overlap or touch.
+pub spec fn are_joined(ranges: [Range]) -> Bool {
+  every j in 0..ranges.size {
+    every i in 0..j { ranges[i].last + 1 < ranges[j].first }
+  }
+}
+
+// It's enough to compare each range with the next, which is cheap enough to do as a lease is read.
+pub proof fn joined_if_neighbors_are(ranges: [Range]) {
+  require every i in 1..ranges.size { ranges[i - 1].last + 1 < ranges[i].first }
+  claim are_joined(ranges)
+}
+
 // Adds `added` to ranges that are in order, and joins it to any that it overlaps or touches.
 pub fn with_range(ranges: [Range], added: Range) -> List<Range> {
   claim every number: Int {
     includes(result, number) == (includes(ranges, number) or added.first <= number <= added.last)
   }
 
+  claim if are_joined(ranges) { are_joined(result) }
+
   var earlier = List<Range>(), joined = added, later = List<Range>()
-  for range in ranges {
+  for at, range in ranges {
     invariant joined.first <= added.first and added.last <= joined.last
+    invariant if are_joined(ranges) {
+      are_joined(earlier)
+        and are_joined(later)
+        and (every each in earlier { each.last + 1 < joined.first })
+        and (every each in later { joined.last + 1 < each.first })
+        and (every each in later { added.last + 1 < each.first })
+        and (every i in at..ranges.size {
+          (every each in earlier { each.last + 1 < ranges[i].first })
+            and (every each in later { each.last + 1 < ranges[i].first })
+            and (joined.first == added.first or joined.first < ranges[i].first)
+            and (joined.last == added.last or joined.last + 1 < ranges[i].first)
+        })
+    }
 
     if range.last + 1 < added.first {
       earlier.push(range)
