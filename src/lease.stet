@@ -56,6 +56,15 @@ pub fn Lease.return_numbers(edit self, unused: Range) {
   @returned = numbers.with_range(@returned, unused)
 }
 
+// Whether every number that `earlier` had returned is still returned.
+pub fn Lease.keeps_returns_of(self, earlier: Lease) -> Bool {
+  claim result == every part in earlier.returned { @returned.any(range => range.covers(part)) }
+
+  proof numbers.joined_if_neighbors_are(@returned)
+  proof numbers.joined_if_neighbors_are(earlier.returned)
+  numbers.covers_all(@returned, earlier.returned)
+}
+
 // Whether this is `earlier` with just these numbers added to the ones that were returned.
 pub spec fn Lease.is_after_return(self, earlier: Lease, unused: Range) -> Bool {
   @block == earlier.block and @is_acknowledged == earlier.is_acknowledged and every number: Int {

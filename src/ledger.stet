@@ -34,6 +34,12 @@ pub Ledger is saved_state.Stored {
       tx.keeps_rule("the next number never goes back", after.next_number >= before.next_number)
     proved require moves_forward
 
+    stays_started = tx.keeps_rule(
+      "a ledger that was begun stays begun",
+      after.is_started or not before.is_started,
+    )
+    proved require stays_started
+
     blocks_are_fresh = tx.keeps_rule(
       "a new lease has only numbers that this change used up",
       after.leases.all_changes(before.leases, (_, was, now) => match (was, now) {
@@ -54,6 +60,15 @@ pub Ledger is saved_state.Stored {
       }),
     )
     proved require leases_last
+
+    returns_last = tx.keeps_rule(
+      "a number that was returned stays returned",
+      after.leases.all_changes(before.leases, (_, was, now) => match (was, now) {
+        (some(earlier), some(later)) => later.keeps_returns_of(earlier)
+        else => true
+      }),
+    )
+    proved require returns_last
 
     if not tx.skips_proof {
       proved require if before.is_sound() { after.is_sound() }
@@ -80,6 +95,14 @@ pub data AlreadyPassed { next_number: Int }
 
 // Makes `first` the next number to be offered. Any that this skips are never issued.
 pub fn Ledger.start_at(edit self, first: Number) {
+  // It can skip ahead and can't go back, and it leaves every lease alone.
+  claim succeeds == (first >= old @next_number)
+  claim if succeeds {
+    @is_started and @next_number == first and identical(@leases, old @leases)
+  } else {
+    identical(self, old self)
+  }
+
   if first < @next_number { fail AlreadyPassed { next_number: @next_number } }
   @next_number = first
   @is_started = true

@@ -34,11 +34,16 @@ test "leases are listed 100 at a time, and apart from those of a tablet with a l
 // ## The rules for every change
 // These tests break each rule on purpose, which no command does.
 
-// Returns whether this edit could be saved, to a ledger in which north has acknowledged 1-10.
+const already_returned: List<Range> = [Range { first: 2, last: 3 }, Range { first: 7, last: 9 }]
+
+// Returns whether this edit could be saved, to a ledger in which north has acknowledged 1-10 and
+// returned 2-3 and 7-9.
 fn is_allowed(make_edit: fn(edit Ledger)) -> Bool {
   var before = Ledger {}
+  before.start_at(1)
   _ = before.request(north, "a", 10)
   _ = before.acknowledge(north, "a")
+  for range in already_returned { _ = before.return_numbers(north, "a", range) }
 
   var after = copy before, tx = saved_state.fake_tx("", Moment.epoch())
   make_edit(edit after)
@@ -53,6 +58,18 @@ fn can_add(first: Number, last: Number, next_number: Number) -> Bool {
   })
 }
 
+// Returns whether north's lease could be replaced by one that starts at 1 and is like this.
+fn can_become(last: Number, is_acknowledged: Bool, returned: [Range]) -> Bool {
+  var replacement = Lease(Range { first: 1, last })
+  if is_acknowledged { replacement.acknowledge() }
+  for range in returned { replacement.return_numbers(range) }
+  is_allowed(ledger => ledger.leases.put((north, "a"), replacement))
+}
+
+test "a ledger that was begun can't become one that wasn't" {
+  expect not is_allowed(ledger => { ledger.is_started = false })
+}
+
 test "the next number can't go back" {
   expect is_allowed(ledger => { ledger.next_number = 12 })
   expect not is_allowed(ledger => { ledger.next_number = 10 })
@@ -65,13 +82,17 @@ test "a new lease can't have a number that was offered before, or that could be 
 }
 
 test "a lease can't be removed, be given another block or lose its acknowledgment" {
+  expect can_become(last: 10, is_acknowledged: true, returned: already_returned)
   expect not is_allowed(ledger => ledger.leases.remove((north, "a")))
-  expect not is_allowed(ledger => ledger.leases.put((north, "a"), Lease(Range {
-    first: 1,
-    last: 10,
-  })))
+  expect not can_become(last: 10, is_acknowledged: false, returned: already_returned)
+  expect not can_become(last: 9, is_acknowledged: true, returned: already_returned)
+}
 
-  var shorter = Lease(Range { first: 1, last: 9 })
-  shorter.acknowledge()
-  expect not is_allowed(ledger => ledger.leases.put((north, "a"), shorter))
+test "a lease can be given any returned numbers that include the ones that it had" {
+  for chosen in 0..1024 {  // Each bit stands for one of the ten numbers.
+    returned = List.filled_by(10, i => i + 1).filter(n => (chosen >> (n - 1)) % 2 == 1)
+    ranges = returned.map(n => Range { first: n, last: n })
+    expect can_become(last: 10, is_acknowledged: true, returned: ranges)
+      == [2, 3, 7, 8, 9].all(n => returned.has(n))
+  }
 }

@@ -41,6 +41,41 @@ pub proof fn joined_if_neighbors_are(ranges: [Range]) {
   claim are_joined(ranges)
 }
 
+// Whether each of `parts` lies within one of `ranges`. Both are in order, so one pass will do.
+pub fn covers_all(ranges: [Range], parts: [Range]) -> Bool {
+  claim if result {
+    every number: Int {
+      if includes(parts, number) { includes(ranges, number) }
+    }
+  }
+
+  claim if are_joined(ranges) and are_joined(parts) {
+    result == every part in parts { ranges.any(range => range.covers(part)) }
+  }
+
+  var at = 0
+  for done, part in parts {
+    invariant every each in parts[..done] { ranges.any(range => range.covers(each)) }
+    invariant if are_joined(parts) {
+      every i in 0..at {
+        every j in done..parts.size { ranges[i].last < parts[j].last }
+      }
+    }
+
+    while at < ranges.size and ranges[at].last < part.last {
+      invariant if are_joined(parts) {
+        every i in 0..at { ranges[i].last < part.last }
+      }
+
+      at += 1
+    }
+
+    if at == ranges.size or not ranges[at].covers(part) { return false }
+  }
+
+  true
+}
+
 // Adds `added` to ranges that are in order, and joins it to any that it overlaps or touches.
 pub fn with_range(ranges: [Range], added: Range) -> List<Range> {
   claim every number: Int {
@@ -48,6 +83,7 @@ pub fn with_range(ranges: [Range], added: Range) -> List<Range> {
   }
 
   claim if are_joined(ranges) { are_joined(result) }
+  claim every part in ranges { result.any(range => range.covers(part)) }
 
   var earlier = List<Range>(), joined = added, later = List<Range>()
   for at, range in ranges {
