@@ -209,10 +209,50 @@ pub fn Ledger.list(self, tablet: Tablet, after: Key?) -> Page {
   // A tablet is shown only its own leases, as they stand.
   claim every shown in result.leases { @leases.row((tablet, shown.0)) == some(shown.1) }
 
+  // They follow `after` in order, and none comes twice.
+  claim every shown in result.leases { follows(shown.0, after) }
+  claim every i in 1..result.leases.size { result.leases[i - 1].0 < result.leases[i].0 }
+
+  // **No lease is left out.** One that isn't on this page comes after it, and the page says so.
+  claim every key: Key {
+    if @leases.row((tablet, key)) is not none and follows(key, after) {
+      result.leases.any(shown => shown.0 == key)
+        or (result.has_more and every shown in result.leases { shown.0 < key })
+    }
+  }
+
+  // A page says that there's more only if it's full, and there is.
+  claim result.leases.size <= 100
+  claim if result.has_more {
+    result.leases.size == 100 and any key: Key {
+      @leases.row((tablet, key)) is not none and result.leases[99].0 < key
+    }
+  }
+
   start: LeaseId? = if after is some(key) { (tablet, key) } else { none }
   rows = @leases.all().under(tablet).after(start).limit(page_size + 1).to_list()
+  spec ids = rows.map(row => row.0)
+  prove every id in ids { id.0 == tablet and @leases.row(id) is not none }
+  prove every j in 0..rows.size {
+    every i in 0..j { ids[i].1 < ids[j].1 }
+  }
+
+  prove every key: Key {
+    if @leases.row((tablet, key)) is not none and follows(key, after) {
+      ids.has((tablet, key)) or (rows.size == 101 and ids[100].1 < key)
+    }
+  }
+
+  prove if rows.size > 100 {
+    @leases.row((tablet, ids[100].1)) is not none and ids[99].1 < ids[100].1
+  }
+
   Page {
     leases: rows.first_items(page_size).map(((id, held)) => (id.1, held)),
     has_more: rows.size > page_size,
   }
+}
+
+spec fn follows(key: Key, after: Key?) -> Bool {
+  if after is some(last) { last < key } else { true }
 }
