@@ -7,6 +7,7 @@ import server/auth_throttle
 import server/config
 import server/listener
 import server/rules
+import server/saved_state
 import ./lease { Lease }
 import ./ledger { Ledger, database }
 import ./numbers { Key, Tablet }
@@ -25,6 +26,14 @@ pub const options: listener.Options = listener.Options {
 }
 
 pub fn handle_connection(edit connection: listener.Connection, tokens: config.Tokens) {
+  // **A command runs only for the tablet whose token was given.**
+  claim before run(_, caller, _) {
+    any auth_throttle.verify_token_text(_, _, _) returned :valid(name) { Text(caller) == name }
+  }
+
+  // A connection has no other way to the ledger.
+  claim never uses saved_state.Store except [run]
+
   connection.mark_idle()
   hello = connection.read_line(max_line_size)
   tablet = identify(connection.socket, hello, tokens) catch reason {
@@ -67,6 +76,46 @@ fn answer_commands(edit connection: listener.Connection, tablet: Tablet) {
 
 // Returns the reply.
 fn run(edit connection: listener.Connection, tablet: Tablet, command: Command) -> Text {
+  // The ledger is asked just what the command says, and in this tablet's name.
+  claim before Ledger.request(_, caller, key, count) {
+    caller == tablet and command == :request(key, count)
+  }
+
+  claim before Ledger.acknowledge(_, caller, key) {
+    caller == tablet and command == :acknowledge(key)
+  }
+
+  claim before Ledger.return_numbers(_, caller, key, unused) {
+    caller == tablet and command == :return_numbers(key, unused)
+  }
+
+  claim before Ledger.list(_, caller, after) { caller == tablet and command == :list(after) }
+  claim Ledger.start_at never called
+
+  // The reply is the ledger's own answer to that.
+  claim if succeeds {
+    match command {
+      :request(key, _) => any Ledger.request(_, _, _, _) returned held {
+        result == protocol.lease_reply(key, held)
+      }
+      :acknowledge(key) => any Ledger.acknowledge(_, _, _) returned held {
+        result == protocol.lease_reply(key, held)
+      }
+      :return_numbers(key, _) => any Ledger.return_numbers(_, _, _, _) returned held {
+        result == protocol.lease_reply(key, held)
+      }
+      :list(_) => any Ledger.list(_, _, _) returned page { result == protocol.page_reply(page) }
+    }
+  }
+
+  // **A change is answered only once the store has saved it.**
+  claim if succeeds
+      and command is (:request(key, _) | :acknowledge(key) | :return_numbers(key, _)) {
+    any saved_state.Database<Ledger>.change<Lease>(_, _) returned saved {
+      result == protocol.lease_reply(key, saved)
+    }
+  }
+
   match command {
     :request(key, count) => change_lease(key, state => state.request(tablet, key, count))
     :acknowledge(key) => change_lease(key, state => state.acknowledge(tablet, key))
