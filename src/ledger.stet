@@ -126,7 +126,19 @@ pub fn Ledger.request(edit self, tablet: Tablet, key: Key, count: BlockSize) -> 
           and result.block.last == old @next_number + count - 1
           and not result.is_acknowledged
           and result.returned.is_empty()
+          and @next_number == old @next_number + count
       }
+  }
+
+  // The reason for a refusal tells nothing about another tablet's leases.
+  claim if fails {
+    if (old @leases).row((tablet, key)) is not none {
+      fails Refusal.key_reused
+    } else if (old @leases).count_under(tablet) >= 10_000 {
+      fails Refusal.over_quota
+    } else {
+      fails Refusal.exhausted
+    }
   }
 
   claim if succeeds {
@@ -151,6 +163,8 @@ pub fn Ledger.request(edit self, tablet: Tablet, key: Key, count: BlockSize) -> 
 // Records that the tablet has received its block, and returns the lease.
 pub fn Ledger.acknowledge(edit self, tablet: Tablet, key: Key) -> Lease {
   claim succeeds == ((old @leases).row((tablet, key)) is not none)
+  claim if fails { fails Refusal.no_lease }
+  claim if succeeds { @next_number == old @next_number }
   claim if succeeds {
     (old @leases).row((tablet, key)) is some(held)
       and result.is_acknowledged
@@ -174,6 +188,17 @@ pub fn Ledger.return_numbers(edit self, tablet: Tablet, key: Key, unused: Range)
     == ((old @leases).row((tablet, key)) is some(held)
       and held.block.first <= unused.first
       and unused.last <= held.block.last)
+
+  // The reason for a refusal doesn't tell whether another tablet has that key or those numbers.
+  claim if fails {
+    if (old @leases).row((tablet, key)) is none {
+      fails Refusal.no_lease
+    } else {
+      fails Refusal.outside_block
+    }
+  }
+
+  claim if succeeds { @next_number == old @next_number }
   claim if succeeds {
     (old @leases).row((tablet, key)) is some(held) and result.is_after_return(held, unused)
   }

@@ -1,8 +1,8 @@
 // These tests run the real main on a simulated network, disk and clock.
 import tasks
 import server/scenarios {
-  checkpoint, close, day, power_loss, run_command, send_sigterm, set_disk_fault, start, wait,
-  write_bytes,
+  checkpoint, close, count_writes_containing, day, power_loss, run_command, send_sigterm,
+  set_disk_fault, start, wait, write_bytes,
 }
 
 with scenarios
@@ -191,6 +191,27 @@ test "a tablet that's given a new token keeps its leases, and the old token stop
     expect last_words("{hello("north")}\n") == "ERR unauthorized\n"
     expect send("new", "HELLO a-new-token-for-north") == "OK north"
     expect send("new", "REQUEST a 50") == "OK a 1-50 offered none"
+  })
+}
+
+test "a token is never logged or saved, whether it's right, wrong or sent out of place" {
+  with_empty_disk(() => {
+    since = checkpoint()
+    expect run_command("--ledger ledger start-at 1").exit_code == 0
+    start([])
+    connect("north", "north")
+    expect send("north", "REQUEST a-saved-key 5") == "OK a-saved-key 1-5 offered none"
+    expect last_words("{hello("east")}\n") == "ERR unauthorized\n"
+    expect last_words("{hello("south")}\n{hello("south")}\n") == "OK south\nERR bad_command\n"
+    set_disk_fault(:full)
+    expect last_words("{hello("south")}\nREQUEST b 5\n") == "OK south\nERR try_again\n"
+    set_disk_fault(:ok)
+    send_sigterm()
+
+    expect since.was_logged("can't save a change") and count_writes_containing("a-saved-key") > 0
+    expect since.places_reached("the-token-of").is_empty()
+    expect not since.output().contains("the-token-of")
+    expect count_writes_containing("the-token-of") == 0
   })
 }
 
