@@ -92,6 +92,9 @@ fn run(edit connection: listener.Connection, tablet: Tablet, command: Command) -
   claim before Ledger.list(_, caller, after) { caller == tablet and command == :list(after) }
   claim Ledger.start_at never called
 
+  // Memory is set aside for a page before it's built.
+  claim before Ledger.list(_, _, _) { listener.Connection.reserve_memory returned _ }
+
   // The reply is the ledger's own answer to that.
   claim if succeeds {
     match command {

@@ -1,12 +1,15 @@
 #!/usr/bin/env python3
-"""Runs the built server on real sockets and a real disk: kills under load, and the largest sizes."""
+"""Runs the built server on real sockets and a real disk: kills, the largest sizes, slow readers."""
 import itertools
 import os
+import select
 import signal
 import socket
 import subprocess
 import threading
+import time
 from concurrent.futures import ThreadPoolExecutor
+from pathlib import Path
 
 PROGRAM, PORT = os.environ["PROGRAM"], int(os.environ["PORT"])
 TOKENS = {f"tablet-{i}": os.urandom(16).hex() for i in range(40)}
@@ -15,12 +18,13 @@ TOKENS = {f"tablet-{i}": os.urandom(16).hex() for i in range(40)}
 class Server:
     """Serves a ledger for the length of a `with`, and then kills the server if it's still up."""
 
-    def __init__(self, ledger):
+    def __init__(self, ledger, log=None, **settings):
         tablets = ",".join(f"{name}:{token}" for name, token in TOKENS.items())
         self.process = subprocess.Popen(
             [PROGRAM, "--ledger", ledger, "serve", "--listen", f"127.0.0.1:{PORT}"],
-            env={**os.environ, "TABLETS": tablets},
+            env={**os.environ, "TABLETS": tablets, **settings},
             stdout=subprocess.PIPE,
+            stderr=log,
         )
 
     def __enter__(self):
@@ -47,6 +51,10 @@ class Tablet:
     def ask(self, line):
         self.socket.sendall(f"{line}\n".encode())
         return self.read()
+
+    def close(self):
+        self.replies.close()
+        self.socket.close()
 
     def leases(self):
         """Reads every page, and returns each key's block, standing and returned ranges."""
@@ -137,7 +145,36 @@ def check_largest_sizes():
         assert Tablet("tablet-0").leases() == expected
         assert Tablet("tablet-0").ask("REQUEST more 1") == ["ERR", "over_quota"]
         assert Tablet("tablet-1").ask("REQUEST more 1") == ["ERR", "exhausted"]
+    return expected
+
+
+def check_slow_readers(ledger, leases):
+    """Clients ask for 800 of the largest pages, of 1 MB each, and read none. The server has 64 MB."""
+    log = Path("slow-readers.log")
+    with log.open("w") as output, Server(ledger, log=output, STET_MEMORY="64M"):
+        slow = [Tablet("tablet-0") for _ in range(100)]
+        for tablet in slow:
+            tablet.socket.sendall(b"LIST\n" * 8)
+
+        # Memory has to run short, or this would show nothing.
+        deadline = time.monotonic() + 60
+        while "waiting for memory" not in log.read_text():
+            assert "stopped" not in log.read_text() and time.monotonic() < deadline, log.read_text()
+            time.sleep(0.05)
+
+        key, lease = next(iter(leases.items()))
+        assert Tablet("tablet-0").ask(f"REQUEST {key} 1000") == ["OK", key, *lease]
+
+        # Each of them is sent a page or is turned away. Once they've gone, lists work as before.
+        for tablet in slow:
+            assert select.select([tablet.socket], [], [], 60)[0]
+        for tablet in slow:
+            tablet.close()
+        assert Tablet("tablet-0").leases() == leases
+
+    assert "stopped" not in log.read_text(), log.read_text()
 
 
 check_kills_under_load()
-check_largest_sizes()
+largest_leases = check_largest_sizes()
+check_slow_readers("large", largest_leases)
