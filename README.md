@@ -30,6 +30,22 @@ It prints:
 - **If some numbers are already used on paper,** give `start-at` a higher one. `serve` refuses a folder where no ledger was begun, so a mistyped path can't start again from 1.
 - **If you lose the ledger or restore an old copy,** the server can't know what it offered since. Before you serve, run `start-at` with a number well above any that a tablet could hold. It can skip ahead, and never goes back.
 
+## If the ledger is damaged
+The server answers OK only once the disk says that the change is saved. So an answer survives a crash, a power cut, a full disk or a write that fails. It may not survive a disk, a repair or a copy that loses what was saved. The leases are in `state.0` or `state.1`, in the ledger's folder.
+
+| Damage | After a clean stop | After a crash, a kill or a power cut |
+|-|-|-|
+| That file is missing or empty | Refused | Refused |
+| A lease is garbled, and there are whole ones after it | Refused | Refused |
+| The last leases are cut off, zeroed or garbled | Refused, as long as `state.end` is intact | **May be accepted** |
+| The whole folder is an older copy | **Accepted** | **Accepted** |
+
+**If it's accepted, the server forgets the lost leases and offers their numbers again.** A lost end looks like a write that the crash interrupted, and can take every lease since the server last started. The server may log that it moved some bytes to `state.torn`, but it can also say nothing. So if it didn't stop cleanly, and the disk has had errors or repairs or the folder has been copied since, run `start-at` before you serve, with a number well above any that a tablet could hold. Do the same if a tablet has a lease that its LIST doesn't show. To copy a ledger, first stop the server with SIGTERM, and take the whole folder.
+
+**If it's refused,** both `serve` and `start-at` exit with 4. Keep a copy of the folder. If the message says that it's cut short, you can remove `state.end` as it suggests, but then run `start-at` in the same way **before you serve**. Otherwise restore a copy or use a new folder, and run `start-at` on that.
+
+Skipping ahead keeps the numbers unique, and doesn't bring back what was lost. A lost lease's ACK or RETURN gets `ERR no_lease`, and a repeat of its REQUEST gets a new block.
+
 ## The protocol
 A command is a line of words, at most 256 bytes long, and ends with LF or CR LF. The first has to be HELLO.
 

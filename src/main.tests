@@ -1,8 +1,8 @@
 // These tests run the real main on a simulated network, disk and clock.
 import tasks
 import server/scenarios {
-  checkpoint, close, count_writes_containing, day, power_loss, run_command, send_sigterm,
-  set_disk_fault, start, wait, write_bytes,
+  checkpoint, close, count_writes_containing, day, kill, power_loss, read_file_bytes, remove_file,
+  run_command, send_sigterm, set_disk_fault, start, start_command, wait, write_bytes, write_file,
 }
 
 with scenarios
@@ -456,6 +456,105 @@ test "a tablet that loses its connection before the offer arrives gets it by ask
     set_disk_fault(:ok)
     expect send("south", "REQUEST a 5") == "OK a 6-10 offered none"
     expect send("north", "REQUEST a 5") == "OK a 1-5 offered none"
+  })
+}
+
+// ## A damaged ledger
+// Here the disk loses or changes what it had already synced, which no simulated fault does. These
+// tests show which damage is noticed, and that README.md's advice for the rest works.
+
+const three_keys: List<Text> = ["first", "second", "third"]
+
+// Leases 1-30 to north under those keys, stops the server, and runs the scene with the path of the
+// file that holds the leases.
+fn with_stopped_server(was_killed: Bool, scene: fn(Str)) {
+  with_server(() => {
+    for key in three_keys { expect send("north", "REQUEST {key} 10").starts_with("OK") }
+    if was_killed { kill() } else { send_sigterm() }
+
+    // The store takes turns between two files.
+    paths = ["ledger/state.0", "ledger/state.1"].filter(path => contents(path).contains("third"))
+    expect paths.size == 1
+    scene(paths[0])
+  })
+}
+
+fn contents(path: Str) -> List<u8> { read_file_bytes(path) else panic("the file isn't there") }
+
+type Damage = cut_off | zeroed | one_bit_flipped
+
+// Damages the file at the lease with this key. Only a flipped bit leaves what follows it.
+fn damage(path: Str, key: Str, how: Damage) {
+  var bytes = contents(path)
+  at = bytes.find_bytes(key) else panic("the file doesn't have that key")
+  match how {
+    :cut_off => bytes.truncate(at)
+    :zeroed => for i in at..bytes.size { bytes[i] = 0 }
+    :one_bit_flipped => { bytes[at] ^= 1 }
+  }
+
+  write_file(path, bytes)
+}
+
+// Neither command takes the ledger, and an attempt doesn't pave the way for the next.
+fn expect_refused_as_damaged() {
+  for action in [
+    "serve --listen 127.0.0.1:8090",
+    "start-at 1000",
+    "serve --listen 127.0.0.1:8090",
+  ] {
+    expect start_command("--ledger ledger {action}").wait_for_exit(10s) == 4
+  }
+}
+
+test "after a clean stop, a ledger with a damaged lease is refused" {
+  with_stopped_server(was_killed: false, path => {
+    damage(path, each(three_keys), each(Damage.all))
+    expect_refused_as_damaged()
+  })
+}
+
+test "after a kill, a ledger is refused if a damaged lease has whole ones after it" {
+  with_stopped_server(was_killed: true, path => {
+    damage(path, each("first", "second"), :one_bit_flipped)
+    expect_refused_as_damaged()
+  })
+}
+
+test "a ledger whose file is empty or missing is refused, and isn't taken for a new one" {
+  with_stopped_server(was_killed: each(false, true), path => {
+    if each(false, true) { remove_file(path) } else { write_file(path, "") }
+    expect_refused_as_damaged()
+  })
+}
+
+// Follows README.md's advice for a ledger that has lost north's last two leases.
+fn expect_recovery_by_skipping_ahead() {
+  expect run_command("--ledger ledger start-at 1000").exit_code == 0
+  start([])
+  reconnect()
+  expect send("south", "REQUEST a 10") == "OK a 1000-1009 offered none"
+  expect send("north", "LIST") == "OK 1 end\nfirst 1-10 offered none"
+  expect send("north", "ACK second") == "ERR no_lease"
+  expect send("north", "REQUEST second 10") == "OK second 1010-1019 offered none"
+}
+
+// This is where "an answer survives" stops. Such a loss looks like a write that the kill cut short.
+test "after a kill, losing the ledger's end isn't refused, and start-at skips the lost numbers" {
+  with_stopped_server(was_killed: true, path => {
+    damage(path, "second", each(Damage.cut_off, :zeroed))
+    expect_recovery_by_skipping_ahead()
+    expect read_file_bytes("ledger/state.torn") is not none
+  })
+}
+
+test "a ledger that's refused as cut short can go on without state.end, by skipping ahead" {
+  with_stopped_server(was_killed: false, path => {
+    damage(path, "second", :cut_off)
+    refused = run_command("--ledger ledger start-at 1000")
+    expect refused.exit_code == 4 and refused.stderr.contains("cut short")
+    remove_file("ledger/state.end")
+    expect_recovery_by_skipping_ahead()
   })
 }
 
