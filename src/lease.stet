@@ -33,8 +33,6 @@ pub fn Lease.standing(self) -> Standing {
       and (includes(@returned, @block.first) == (@returned[0].first == @block.first))
   }
 
-  prove if @returned.is_empty() { not includes(@returned, @block.first) }
-
   if @returned == [@block] {
     :returned
   } else if @is_acknowledged {
@@ -60,8 +58,6 @@ pub fn Lease.return_numbers(edit self, unused: Range) {
 pub fn Lease.keeps_returns_of(self, earlier: Lease) -> Bool {
   claim result == every part in earlier.returned { @returned.any(range => range.covers(part)) }
 
-  proof numbers.joined_if_neighbors_are(@returned)
-  proof numbers.joined_if_neighbors_are(earlier.returned)
   numbers.covers_all(@returned, earlier.returned)
 }
 

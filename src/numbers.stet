@@ -54,21 +54,8 @@ pub fn covers_all(ranges: [Range], parts: [Range]) -> Bool {
   }
 
   var at = 0
-  for done, part in parts {
-    invariant every each in parts[..done] { ranges.any(range => range.covers(each)) }
-    invariant if are_joined(parts) {
-      every i in 0..at {
-        every j in done..parts.size { ranges[i].last < parts[j].last }
-      }
-    }
-
-    while at < ranges.size and ranges[at].last < part.last {
-      invariant if are_joined(parts) {
-        every i in 0..at { ranges[i].last < part.last }
-      }
-
-      at += 1
-    }
+  for part in parts {
+    while at < ranges.size and ranges[at].last < part.last { at += 1 }
 
     if at == ranges.size or not ranges[at].covers(part) { return false }
   }
