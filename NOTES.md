@@ -1,6 +1,7 @@
 # Notes
 
 ## Open questions
+- **Should the server skip ahead by itself after every crash?** We say no, so a crash leaves no gap in the numbers. The price is that rules 1 and 3 rest on the disk keeping what it has saved: if the ledger's end is lost after a crash, numbers go out again unless the operator runs `start-at` (README.md, "If the ledger is damaged"). To close that, the server would have to save a ceiling in a second place, and skip to it after each crash.
 - **Is a request a repeat if it has an old key and a different count?** We say no, and refuse it. It's more likely a tablet that has lost track of its keys, and the old block may be on bags already.
 - **Does one server number several excavations?** We say no. A ledger has one sequence, so run a server for each site.
 - **How does the server know which tablet is calling?** The spec doesn't say. Each tablet has a secret token, and its leases belong to the name that goes with the token.
@@ -12,10 +13,12 @@
 4. Only my tablet can see, acknowledge or return my numbers.
 5. A return gives up exactly the numbers that I name, and a refused command changes nothing.
 6. My lease stays mine however long I'm offline. Its block never changes, and an acknowledgment or a return is never undone.
+7. A ledger that was begun stays begun, and its next number never goes back.
 
 ## Other rules
 - Commands and keys are case-sensitive, and a blank line is a bad command.
 - A line that's cut off before its line break isn't run, and one that takes over 30 seconds to arrive ends the connection.
+- While memory is short, a LIST waits its turn or gets `ERR try_again`, and a client that stops reading a page for a few seconds is cut off.
 - Returning numbers doesn't acknowledge a lease, and returned leases still count toward the quota.
 - A repeated request is answered even at the quota, after the numbers have run out, or on a full disk.
 - Only one process can use a ledger at a time, so stop the server before `start-at`. The second exits with 3.

@@ -76,15 +76,35 @@ A **lease** is four words: its key, its block, its standing, and the ranges that
 The server hangs up after the last three, and on a tablet that's silent for a minute.
 
 ## What's proved
-These are about the ledger, and assume that the library which stores it works as it says. The first two cover every change that the program can save.
+The proofs assume that the libraries which store the ledger and check tokens work as they say, and that the disk keeps what it has saved. They start from a command that has been parsed, and stop at the lease or the page that's turned into its reply.
+
+**Of every change that the program can save,** including any that's added later:
 - No number is in two leases. A new lease has only numbers above all that were offered before, whether or not those were acknowledged or returned.
-- A lease is never removed, and keeps its tablet, its key, its block and its acknowledgment.
-- A repeated request gets its lease as it stands, and changes nothing. A new one gets the next numbers, as many as it asked for, unless they or the tablet's quota have run out.
+- A lease is never removed, and keeps its tablet, its key, its block, its acknowledgment and every number that was returned.
+- A ledger that was begun stays begun, and its next number never goes back.
+- A lease's returned ranges are inside its block and in order, and no two overlap or touch.
+
+**Of each command:**
+- A repeated request gets its lease as it stands, and changes nothing. It's refused only if its count differs. A new one gets the next numbers, as many as it asked for, unless they or the tablet's quota have run out.
 - A return succeeds exactly when all of its numbers are in that tablet's lease with that key. It adds just those numbers to the ones that were returned. An acknowledgment succeeds exactly when the tablet has that lease, and changes nothing else in it.
-- A request, an acknowledgment or a return changes no other lease, and changes nothing if the ledger refuses it.
-- A list has only the tablet's own leases, as they stand.
+- A request, an acknowledgment or a return changes no other lease, and changes nothing if the ledger refuses it. The reason for that refusal depends only on the tablet's own leases and on whether the numbers have run out.
+- A lease's standing is `returned` exactly when every number in its block has been. Otherwise it's `acknowledged` if the tablet has acknowledged it, and `offered` if not.
+- A list has only the tablet's own leases, as they stand, in order and once each. It leaves none out: any that follows the given key is on the page or comes after it. It says `more` exactly when there are more, and then has 100.
+- `start-at` succeeds exactly when it wouldn't go back. It then begins the ledger and sets its next number, and it never changes a lease.
+
+**Of a connection:**
+- A command is put to the ledger just as it was parsed, and in a name that the token check gave on that connection. No tablet can run `start-at`.
+- The OK for a request, an acknowledgment or a return is made from the ledger's own answer, and only once the store says that it's saved.
+
+Blocks come from one sequence, so a tablet can tell from its own blocks how many numbers went to others or were skipped.
+
+## What's checked as it runs
+Before each save, the server also checks that a new lease has only fresh numbers, that no lease loses anything, and that the ledger stays begun and doesn't go back. The returned ranges are checked as a lease is read from the disk. Leases that are read aren't compared with each other, so the server trusts a ledger that the store accepts (see "If the ledger is damaged").
 
 ## What's only tested
-- That nothing is answered before it's on disk, and that it survives a crash, a power cut or a failing disk. Those are simulated, and the built server is also killed under load.
-- That a token leads to the right tablet, that each line runs the right command, and the text of the replies, including the standing and how returned ranges are joined. Random sessions are compared with a plain model.
-- That a list leaves out no lease, that commands which arrive together all count, and that `serve` refuses a folder with no ledger.
+- That what the store has saved survives a crash, a power cut, a full disk or a failed sync, and that a list shows nothing unsaved. Those are simulated, and the built server is also killed under load.
+- Which damage to a ledger is refused, and that skipping ahead works after the rest. Those tests damage the file after a clean stop and after a kill.
+- That a token leads to the right tablet and is never logged or saved, how a line is parsed, and the text of the replies and their sending. Random sessions are compared with a plain model.
+- That commands which arrive together all count, that `start-at` gets the number that was typed, and that `serve` refuses a folder with no ledger.
+- The 256 bytes and the 30 seconds for a line, and the silent minute.
+- That clients who don't read their lists can't run the server out of memory. It's proved that memory is set aside before each page, but only tested that it's enough: the built server gets 64 MB, and 100 such clients ask for the largest pages.
