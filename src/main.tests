@@ -447,6 +447,16 @@ test "on a full disk nothing new is offered, and repeats and lists are still ans
   })
 }
 
+test "a repeat is answered after a restart on a full disk" {
+  with_server(() => {
+    expect send("north", "REQUEST a 9") == "OK a 1-9 offered none"
+    set_disk_fault(:full)
+    cut_power_and_restart()
+    expect send("north", "REQUEST a 9") == "OK a 1-9 offered none"
+    expect send("north", "REQUEST b 5") == "ERR try_again"
+  })
+}
+
 test "a tablet that loses its connection before the offer arrives gets it by asking again" {
   with_server(() => {
     set_disk_fault(:slow(2s))
