@@ -638,23 +638,80 @@ fn Model.list(self, owner: Caller) -> Text {
   "OK {keys.size} end" + keys.map(key => "\n{@describe(owner, key)}").join("")
 }
 
-test "the server agrees with a tag on every number" (steps: Steps) {
-  with_server(() => {
-    var model = Model {}
-    for step in steps {
-      match step {
-        :request(caller, key, count) => expect send(caller.name, "REQUEST {key.name} {count}")
-          == model.request(caller, key, count)
-        :acknowledge(caller, key) =>
-          expect send(caller.name, "ACK {key.name}") == model.acknowledge(caller, key)
-        :give_back(caller, key, first, count) => {
-          reply = send(caller.name, "RETURN {key.name} {first}-{first + count - 1}")
-          expect reply == model.give_back(caller, key, List.filled_by(count, i => first + i))
-        }
-        :power_cut => cut_power_and_restart()
-      }
+data Exchange { caller: Caller, line: Text, reply: Text }
 
-      for caller in Caller.all { expect send(caller.name, "LIST") == model.list(caller) }
+// Takes the step, and returns its command and the right reply. A power cut has neither.
+fn Model.apply(edit self, step: Step) -> Exchange? {
+  match step {
+    :request(caller, key, count) => Exchange {
+      caller,
+      line: "REQUEST {key.name} {count}",
+      reply: @request(caller, key, count),
     }
+    :acknowledge(caller, key) => Exchange {
+      caller,
+      line: "ACK {key.name}",
+      reply: @acknowledge(caller, key),
+    }
+    :give_back(caller, key, first, count) => Exchange {
+      caller,
+      line: "RETURN {key.name} {first}-{first + count - 1}",
+      reply: @give_back(caller, key, List.filled_by(count, i => first + i)),
+    }
+    :power_cut => none
+  }
+}
+
+// Takes the steps on the server and on a new model, which have to agree. Returns the model.
+fn play(steps: Steps) -> Model {
+  var model = Model {}
+  for step in steps {
+    if model.apply(step) is some(right) {
+      expect send(right.caller.name, right.line) == right.reply
+    } else {
+      cut_power_and_restart()
+    }
+
+    for caller in Caller.all { expect send(caller.name, "LIST") == model.list(caller) }
+  }
+
+  model
+}
+
+test "the server agrees with a tag on every number" (steps: Steps) {
+  with_server(() => { _ = play(steps) })
+}
+
+type Trouble = full | full_since_restart | failing | stalled
+
+// Leaves the server unable to save, with a new request of south's turned away or still waiting.
+fn stop_saving(trouble: Trouble) {
+  set_disk_fault(match trouble {
+    :full | :full_since_restart => :full
+    :failing => :error
+    :stalled => :slow(1h)
+  })
+
+  if trouble == :full_since_restart { cut_power_and_restart() }
+  connect("unlucky", "south")
+  expect send("unlucky", "REQUEST unsaved 5")
+    == if trouble == :stalled { "" } else { "ERR try_again" }
+}
+
+test "while nothing can be saved, every command that changes nothing gets its usual answer" (
+  steps: Steps,
+  trouble: Trouble,
+) {
+  with_server(() => {
+    model = play(steps)
+    stop_saving(trouble)
+    for step in steps {
+      var after = copy model
+      if after.apply(step) is some(right) and after == model {
+        expect send(right.caller.name, right.line) == right.reply
+      }
+    }
+
+    for caller in Caller.all { expect send(caller.name, "LIST") == model.list(caller) }
   })
 }
