@@ -20,5 +20,6 @@
 - A line that's cut off before its line break isn't run, and one that takes over 30 seconds to arrive ends the connection.
 - While memory is short, a LIST waits its turn or gets `ERR try_again`, and a client that stops reading a page for a few seconds is cut off.
 - Returning numbers doesn't acknowledge a lease, and returned leases still count toward the quota.
-- A repeated request is answered even at the quota, after the numbers have run out, or on a full disk.
+- A repeated request is answered even at the quota, or after the numbers have run out.
+- A repeat, a refusal or a list needs no write, so it's answered even while the disk is full, failing or stalled.
 - Only one process can use a ledger at a time, so stop the server before `start-at`. The second exits with 3.

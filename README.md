@@ -94,7 +94,7 @@ The proofs assume that the libraries which store the ledger and check tokens wor
 
 **Of a connection:**
 - A command is put to the ledger just as it was parsed, and in a name that the token check gave on that connection. No tablet can run `start-at`.
-- The OK for a request, an acknowledgment or a return is made from the ledger's own answer, and only once the store says that it's saved.
+- The OK for a request, an acknowledgment or a return is made from the ledger's own answer, and only once the store says that it's saved, or already has the lease like that.
 
 Blocks come from one sequence, so a tablet can tell from its own blocks how many numbers went to others or were skipped.
 
@@ -103,6 +103,7 @@ Before each save, the server also checks that a new lease has only fresh numbers
 
 ## What's only tested
 - That what the store has saved survives a crash, a power cut, a full disk or a failed sync, and that a list shows nothing unsaved. Those are simulated, and the built server is also killed under load.
+- That repeats, refusals and lists are still answered while nothing can be saved.
 - Which damage to a ledger is refused, and that skipping ahead works after the rest. Those tests damage the file after a clean stop and after a kill.
 - That a token leads to the right tablet and is never logged or saved, how a line is parsed, and the text of the replies and their sending. Random sessions are compared with a plain model.
 - That commands which arrive together all count, that `start-at` gets the number that was typed, and that `serve` refuses a folder with no ledger.

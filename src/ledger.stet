@@ -108,6 +108,12 @@ pub fn Ledger.start_at(edit self, first: Number) {
   @is_started = true
 }
 
+pub fn Ledger.lease(self, tablet: Tablet, key: Key) -> Lease? {
+  claim result == @leases.row((tablet, key))
+
+  @leases.get((tablet, key))
+}
+
 // Leases the next `count` numbers, or returns the lease that this request already has.
 pub fn Ledger.request(edit self, tablet: Tablet, key: Key, count: BlockSize) -> Lease {
   // **A repeat** gets its lease as it stands, and uses up nothing.
@@ -213,12 +219,9 @@ pub fn Ledger.return_numbers(edit self, tablet: Tablet, key: Key, unused: Range)
 }
 
 fn Ledger.edit_lease(edit self, id: LeaseId, make_edit: fn(edit Lease) fails Refusal) -> Lease {
-  original = @leases.get(id) else fail Refusal.no_lease
-  var edited = copy original
+  var edited = @leases.get(id) else fail Refusal.no_lease
   make_edit(edit edited)
-
-  // A repeat writes nothing, so it can be answered even when the disk is full.
-  if edited != original { @leases.put(id, edited) }
+  @leases.put(id, edited)
   edited
 }
 

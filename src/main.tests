@@ -457,6 +457,24 @@ test "a repeat is answered after a restart on a full disk" {
   })
 }
 
+// A repeat is answered from what the restart read, so that mustn't be a write that's still
+// unsynced.
+test "an offer that a kill interrupted outlasts a power cut, once a repeat has shown it" {
+  with_server(() => {
+    set_disk_fault(:slow(5s))
+    expect write_bytes("north", "REQUEST a 5\n", 1s).bytes().is_empty()
+    kill()
+    set_disk_fault(:full)
+    start([])
+    reconnect()
+    expect send("north", "REQUEST a 5") == "OK a 1-5 offered none"
+
+    set_disk_fault(:ok)
+    cut_power_and_restart()
+    expect send("south", "REQUEST a 5") == "OK a 6-10 offered none"
+  })
+}
+
 test "a tablet that loses its connection before the offer arrives gets it by asking again" {
   with_server(() => {
     set_disk_fault(:slow(2s))

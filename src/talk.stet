@@ -111,19 +111,22 @@ fn run(edit connection: listener.Connection, tablet: Tablet, command: Command) -
     }
   }
 
-  // **A change is answered only once the store has saved it.**
+  // **A tablet hears only of a lease that the store has saved,** either just now or earlier.
   claim if succeeds
       and command is (:request(key, _) | :acknowledge(key) | :return_numbers(key, _)) {
-    any saved_state.Database<Ledger>.change<Lease>(_, _) returned saved {
+    (any saved_state.Database<Ledger>.change<Lease>(_, _) returned saved {
       result == protocol.lease_reply(key, saved)
-    }
+    })
+      or (any saved_state.Database<Ledger>.state(_) returned saved {
+        saved.lease(tablet, key) is some(held) and result == protocol.lease_reply(key, held)
+      })
   }
 
   match command {
-    :request(key, count) => change_lease(key, state => state.request(tablet, key, count))
-    :acknowledge(key) => change_lease(key, state => state.acknowledge(tablet, key))
+    :request(key, count) => change_lease(tablet, key, state => state.request(tablet, key, count))
+    :acknowledge(key) => change_lease(tablet, key, state => state.acknowledge(tablet, key))
     :return_numbers(key, unused) =>
-      change_lease(key, state => state.return_numbers(tablet, key, unused))
+      change_lease(tablet, key, state => state.return_numbers(tablet, key, unused))
     :list(after) => {
       connection.reserve_memory(max_page_memory)
       protocol.page_reply(database.state().list(tablet, after))
@@ -131,10 +134,25 @@ fn run(edit connection: listener.Connection, tablet: Tablet, command: Command) -
   }
 }
 
+// A command, which returns the lease that it's about.
+type LeaseChange = pure fn(edit Ledger) -> Lease fails Refusal uses nothing
+
 // Waits until the change is on disk, and returns the reply. If `apply` fails, nothing is saved.
-fn change_lease(key: Key, apply: pure fn(edit Ledger) -> Lease fails Refusal uses nothing) -> Text {
-  saved = database.change(rules.no_caller(), (state, _) => apply(edit state))
+fn change_lease(tablet: Tablet, key: Key, apply: LeaseChange) -> Text {
+  saved = already_saved(tablet, key, apply)
+    else database.change(rules.no_caller(), (state, _) => apply(edit state))
   protocol.lease_reply(key, saved)
+}
+
+// Tries the change on a copy of what's saved, and returns the lease if it's like that already. So
+// a repeat or a refusal needs no write, and is answered even while the store can't make one.
+fn already_saved(tablet: Tablet, key: Key, apply: LeaseChange) -> Lease? {
+  saved = database.state()
+  var trial = copy saved.value
+
+  // allow(lost-edit): only the answer is wanted
+  wanted = apply(edit trial)
+  if saved.lease(tablet, key) == some(wanted) { wanted } else { none }
 }
 
 // The listener calls this whenever a connection ends, unless handle_connection returned normally.
