@@ -31,6 +31,9 @@ pub fn handle_connection(edit connection: listener.Connection, tokens: config.To
     any auth_throttle.verify_token_text(_, _, _) returned :valid(name) { Text(caller) == name }
   }
 
+  // What runs is the command that was just parsed.
+  claim before run(_, _, command) { last protocol.parse returned parsed and command == parsed }
+
   // A connection has no other way to the ledger.
   claim never uses saved_state.Store except [run]
 
@@ -91,6 +94,11 @@ fn run(edit connection: listener.Connection, tablet: Tablet, command: Command) -
 
   claim before Ledger.list(_, caller, after) { caller == tablet and command == :list(after) }
   claim Ledger.start_at never called
+
+  // A list is made from what the store has saved.
+  claim before Ledger.list(listed, _, _) {
+    any saved_state.Database<Ledger>.state(_) returned saved { identical(listed, saved.value) }
+  }
 
   // Memory is set aside for a page before it's built.
   claim before Ledger.list(_, _, _) { listener.Connection.reserve_memory returned _ }
