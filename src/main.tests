@@ -487,6 +487,16 @@ test "a tablet that loses its connection before the offer arrives gets it by ask
   })
 }
 
+test "a reply doesn't wait for the commands that were sent after it" {
+  with_server(() => {
+    expect send("north", "REQUEST a 5") == "OK a 1-5 offered none"
+    set_disk_fault(:slow(1h))
+    expect send("new", "{hello("north")}\nREQUEST b 5") == "OK north"
+    expect send("north", "REQUEST a 5\nREQUEST c 5") == "OK a 1-5 offered none"
+    expect send("south", "LIST\nACK a\nREQUEST a 5") == "OK 0 end\nERR no_lease"
+  })
+}
+
 // ## A damaged ledger
 // Here the disk loses or changes what it had already synced, which no simulated fault does. These
 // tests show which damage is noticed, and that README.md's advice for the rest works.
