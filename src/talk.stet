@@ -58,6 +58,7 @@ fn identify(socket: net.Conn, hello: [u8], tokens: config.Tokens) -> Tablet {
 
 fn answer_commands(edit connection: listener.Connection, tablet: Tablet) {
   loop {
+    connection.flush()      // The last reply mustn't be held back while this command waits.
     connection.mark_idle()  // A shutdown doesn't wait for a connection that is between commands.
     line = connection.read_line(max_line_size)
     reply = run(edit connection, tablet, protocol.parse(line)) catch e {
