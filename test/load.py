@@ -1,5 +1,5 @@
 #!/usr/bin/env python3
-"""Runs the built server on real sockets and a real disk: kills, the largest sizes, slow readers."""
+"""Runs the built server on real sockets and a real disk: kills, the largest sizes, short memory."""
 import itertools
 import os
 import select
@@ -175,6 +175,28 @@ def check_slow_readers(ledger, leases):
     assert "stopped" not in log.read_text(), log.read_text()
 
 
+def fill_quota(name):
+    def ask_for_share(_):
+        tablet = Tablet(name)
+        for _ in range(100):
+            assert tablet.ask(f"REQUEST {os.urandom(32).hex()} 1")[0] == "OK"
+
+    with ThreadPoolExecutor(100) as pool:
+        list(pool.map(ask_for_share, range(100)))
+
+
+def check_crowded_memory():
+    """Other tablets' 80,000 leases leave a server of 16 MB no room for the largest page."""
+    start_ledger("crowded", 100_000_000)
+    with Server("crowded"):
+        for name in list(TOKENS)[-8:]:
+            fill_quota(name)
+
+    with Server("crowded", STET_MEMORY="16M"):
+        assert Tablet("tablet-0").leases() == {}
+
+
 check_kills_under_load()
 largest_leases = check_largest_sizes()
 check_slow_readers("large", largest_leases)
+check_crowded_memory()
