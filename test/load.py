@@ -148,6 +148,14 @@ def check_largest_sizes():
     return expected
 
 
+def wait_until_memory_is_short(log):
+    """A check of what happens then would show nothing if it never was."""
+    deadline = time.monotonic() + 60
+    while "waiting for memory" not in log.read_text():
+        assert "stopped" not in log.read_text() and time.monotonic() < deadline, log.read_text()
+        time.sleep(0.05)
+
+
 def check_slow_readers(ledger, leases):
     """Clients ask for 800 of the largest pages, of 1 MB each, and read none. The server has 64 MB."""
     log = Path("slow-readers.log")
@@ -156,11 +164,7 @@ def check_slow_readers(ledger, leases):
         for tablet in slow:
             tablet.socket.sendall(b"LIST\n" * 8)
 
-        # Memory has to run short, or this would show nothing.
-        deadline = time.monotonic() + 60
-        while "waiting for memory" not in log.read_text():
-            assert "stopped" not in log.read_text() and time.monotonic() < deadline, log.read_text()
-            time.sleep(0.05)
+        wait_until_memory_is_short(log)
 
         key, lease = next(iter(leases.items()))
         assert Tablet("tablet-0").ask(f"REQUEST {key} 1000") == ["OK", key, *lease]
@@ -185,15 +189,41 @@ def fill_quota(name):
         list(pool.map(ask_for_share, range(100)))
 
 
+def lease_and_return(name, leases, ranges):
+    """Gives the tablet leases with the longest keys, and this many returned ranges in each."""
+    tablet, held = Tablet(name), {}
+    for key in (f"{i:064}" for i in range(leases)):
+        _, _, *held[key] = tablet.ask(f"REQUEST {key} 1000")
+        first, _ = ends(held[key][0])
+        for number in range(first, first + 2 * ranges, 2):
+            _, _, *held[key] = tablet.ask(f"RETURN {key} {number}-{number}")
+    return held
+
+
 def check_crowded_memory():
-    """Other tablets' 80,000 leases leave a server of 16 MB no room for the largest page."""
+    """Other tablets' 80,000 leases leave a server of 16 MB no room for the largest page.
+
+    Only a page with over 1,000 returned ranges may have to wait. All else is answered as usual.
+    """
     start_ledger("crowded", 100_000_000)
+    shapes = {"tablet-0": (0, 0), "tablet-1": (1, 0), "tablet-2": (2, 500), "tablet-3": (101, 10)}
     with Server("crowded"):
+        held = {name: lease_and_return(name, *shape) for name, shape in shapes.items()}
+        lease_and_return("tablet-4", leases=3, ranges=334)
         for name in list(TOKENS)[-8:]:
             fill_quota(name)
 
-    with Server("crowded", STET_MEMORY="16M"):
-        assert Tablet("tablet-0").leases() == {}
+    log = Path("crowded.log")
+    with log.open("w") as output, Server("crowded", log=output, STET_MEMORY="16M"):
+        waiting = Tablet("tablet-4")
+        waiting.socket.sendall(b"LIST\n")
+        wait_until_memory_is_short(log)
+
+        for name, leases in held.items():
+            tablet = Tablet(name)
+            assert tablet.leases() == leases
+            for key, lease in leases.items():
+                assert tablet.ask(f"REQUEST {key} 1000") == ["OK", key, *lease]
 
 
 check_kills_under_load()
