@@ -109,4 +109,5 @@ Before each save, the server also checks that a new lease has only fresh numbers
 - That a token leads to the right tablet and is never logged or saved, how a line is parsed, and the text of the replies and their sending. Random sessions are compared with a plain model.
 - That commands which arrive together all count, that `start-at` gets the number that was typed, and that `serve` refuses a folder with no ledger.
 - The 256 bytes and the 30 seconds for a line, and the silent minute.
-- That clients who don't read their lists can't run the server out of memory. It's proved that memory is set aside before each page, but only tested that it's enough: the built server gets 64 MB, and 100 such clients ask for the largest pages.
+- That clients who don't read their lists can't run the server out of memory. It's proved that memory is set aside before each page unless its returned ranges were counted as 1,000 or fewer. It's only tested that the count is right and the memory is enough: the built server gets 64 MB, and 100 such clients ask for the largest pages.
+- That smaller pages and repeats are answered while memory is short.

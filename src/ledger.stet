@@ -281,6 +281,17 @@ pub fn Ledger.list(self, tablet: Tablet, after: Key?) -> Page {
   }
 }
 
+// Counts the returned ranges on the page that `list` would give, without building it.
+pub fn Ledger.ranges_on_page(self, tablet: Tablet, after: Key?) -> Int {
+  start: LeaseId? = if after is some(key) { (tablet, key) } else { none }
+  @leases.all()
+    .under(tablet)
+    .after(start)
+    .limit(page_size)
+    .map(row => row.value().returned.size)
+    .sum()
+}
+
 spec fn follows(key: Key, after: Key?) -> Bool {
   if after is some(last) { last < key } else { true }
 }

@@ -31,6 +31,23 @@ test "leases are listed 100 at a time, and apart from those of a tablet with a l
   expect exactly_full.leases.size == 100 and not exactly_full.has_more
 }
 
+test "the returned ranges that are counted for a page are the ones on it" {
+  var ledger = Ledger {}
+  for tablet in [north, south] {
+    for i in 100..250 {
+      first = ledger.request(tablet, "{i}", 20).block.first
+      for n in first..first + i % 19 by 2 {
+        _ = ledger.return_numbers(tablet, "{i}", Range { first: n, last: n })
+      }
+    }
+  }
+
+  for after in List.filled_by(152, i => Key.of(if i == 0 { "" } else { "{98 + i}" })) {
+    on_page = ledger.list(north, after).leases.sum(shown => shown.1.returned.size)
+    expect ledger.ranges_on_page(north, after) == on_page
+  }
+}
+
 // ## The rules for every change
 // These tests break each rule on purpose, which no command does.
 

@@ -19,6 +19,9 @@ const max_line_size = 256
 // A page of leases with every other number returned is 1 MB of text, and takes this much to build.
 const max_page_memory = 3 << 20
 
+// With no more returned ranges than this, a page is about 30 KB, which needs no memory set aside.
+const max_ranges_on_small_page = 1_000
+
 pub const options: listener.Options = listener.Options {
   request_read_timeout: 30s,
   shutdown_timeout: 4s,
@@ -101,8 +104,13 @@ fn run(edit connection: listener.Connection, tablet: Tablet, command: Command) -
     any saved_state.Database<Ledger>.state(_) returned saved { identical(listed, saved.value) }
   }
 
-  // Memory is set aside for a page before it's built.
-  claim before Ledger.list(_, _, _) { listener.Connection.reserve_memory returned _ }
+  // Memory is set aside for a page before it's built, unless it was found to be small.
+  claim before Ledger.list(_, _, after) {
+    listener.Connection.reserve_memory returned _
+      or any Ledger.ranges_on_page(_, caller, start) returned ranges {
+        caller == tablet and start == after and ranges <= 1_000
+      }
+  }
 
   // The reply is the ledger's own answer to that.
   claim if succeeds {
@@ -137,7 +145,10 @@ fn run(edit connection: listener.Connection, tablet: Tablet, command: Command) -
     :return_numbers(key, unused) =>
       change_lease(tablet, key, state => state.return_numbers(tablet, key, unused))
     :list(after) => {
-      connection.reserve_memory(max_page_memory)
+      if database.state().ranges_on_page(tablet, after) > max_ranges_on_small_page {
+        connection.reserve_memory(max_page_memory)
+      }
+
       protocol.page_reply(database.state().list(tablet, after))
     }
   }
