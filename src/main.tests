@@ -591,6 +591,7 @@ test "a ledger that's refused as cut short can go on without state.end, by skipp
     damage(path, "second", :cut_off)
     refused = run_command("--ledger ledger start-at 1000")
     expect refused.exit_code == 4 and refused.stderr.contains("cut short")
+    expect refused.stderr.contains("before you serve, run start-at")
     remove_file("ledger/state.end")
     expect_recovery_by_skipping_ahead()
   })
