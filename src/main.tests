@@ -534,14 +534,17 @@ fn damage(path: Str, key: Str, how: Damage) {
   write_file(path, bytes)
 }
 
-// Neither command takes the ledger, and an attempt doesn't pave the way for the next.
+// Neither command takes the ledger, and an attempt doesn't pave the way for the next. Every way out
+// that the store suggests loses leases, so the message has to say how to keep the numbers unique.
 fn expect_refused_as_damaged() {
   for action in [
     "serve --listen 127.0.0.1:8090",
     "start-at 1000",
     "serve --listen 127.0.0.1:8090",
   ] {
-    expect start_command("--ledger ledger {action}").wait_for_exit(10s) == 4
+    attempt = start_command("--ledger ledger {action}")
+    expect attempt.wait_for_exit(10s) == 4
+    expect attempt.stderr().contains("before you serve, run start-at")
   }
 }
 
