@@ -42,7 +42,7 @@ The server answers OK only once the disk says that the change is saved. So an an
 
 **If it's accepted, the server forgets the lost leases and offers their numbers again.** A lost end looks like a write that the crash interrupted, and can take every lease since the last clean stop. The server may log that it moved some bytes to `state.torn`, but it can also say nothing. So if it didn't stop cleanly, and the disk has had errors or repairs or the folder has been copied since, run `start-at` before you serve, with a number well above any that a tablet could hold. Do the same if a tablet has a lease that its LIST doesn't show. To copy a ledger, first stop the server with SIGTERM, and take the whole folder.
 
-**If it's refused,** both `serve` and `start-at` exit with 4. Keep a copy of the folder. If the message says that it's cut short, you can remove `state.end` as it suggests, but then run `start-at` in the same way **before you serve**. Otherwise restore a copy or use a new folder, and run `start-at` on that.
+**If it's refused,** both `serve` and `start-at` exit with 4, and say to skip ahead before you serve. Keep a copy of the folder. If the message says that it's cut short, you can remove `state.end` as it suggests, but then run `start-at` in the same way **before you serve**. Otherwise restore a copy or use a new folder, and run `start-at` on that.
 
 Skipping ahead keeps the numbers unique, and doesn't bring back what was lost. A lost lease's ACK or RETURN gets `ERR no_lease`, and a repeat of its REQUEST gets a new block.
 

@@ -7,7 +7,7 @@ import server/config
 import server/listener
 import server/rules
 import server/saved_state
-import ./ledger { AlreadyPassed, database }
+import ./ledger { AlreadyPassed, Ledger, database }
 import ./numbers { Number }
 import ./talk
 
@@ -32,11 +32,21 @@ data ServeOptions {
 fn main() {
   system.private_file_modes()  // so that this machine's other users can't read what it saves
   given = cli.read<Options>("contexts")
-  with saved_state.Store = database.open_in(given.ledger.path()) {
+  with saved_state.Store = open_ledger(given.ledger.path()) {
     match given.action {
       :start_at(number) => start_at(number)
       :serve(options) => serve(options.listen)
     }
+  }
+}
+
+// For a damaged ledger, the store suggests ways to go on that would each forget some leases.
+fn open_ledger(folder: Path) -> saved_state.OpenStore<Ledger> {
+  database.open_in(folder) catch e {
+    if e.cause is not :damaged { fail e }
+    risk: LogLine = "Careful: a restored or shortened ledger offers its lost numbers again"
+    advice: LogLine = "before you serve, run start-at well above any that a tablet could hold"
+    fail config.exit_error(4, "{e}. {risk}, so {advice}")
   }
 }
 
