@@ -1,8 +1,9 @@
 // These tests run the real main on a simulated network, disk and clock.
 import tasks
 import server/scenarios {
-  checkpoint, close, count_writes_containing, day, kill, power_loss, read_file_bytes, remove_file,
-  run_command, send_sigterm, set_disk_fault, start, start_command, wait, write_bytes, write_file,
+  becomes_true, checkpoint, close, count_writes_containing, day, kill, power_loss, read_file_bytes,
+  remove_file, run_command, send_sigterm, set_disk_fault, start, start_command, wait, write_bytes,
+  write_file,
 }
 
 with scenarios
@@ -405,6 +406,12 @@ test "whatever fails, a block that a tablet has heard of stays with that tablet"
       )
     )
     was_heard = [reply, retried, listed].any(heard => heard.contains("a 1-5"))
+
+    // The simulation can hold up the restart after a crash, for a second or two.
+    expect becomes_true(10s, () => {
+      close("north")
+      send("north", hello("north")) == "OK north"
+    })
 
     reconnect()
     other_block = block_in(send("south", "REQUEST b 5"))
