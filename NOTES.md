@@ -20,6 +20,7 @@
 - A line that's cut off before its line break isn't run, and one that takes over 30 seconds to arrive ends the connection.
 - Commands can be sent together. They run in order, and each reply is sent before the next one runs.
 - While memory is short, a LIST whose page has over 1,000 returned ranges waits its turn or gets `ERR try_again`, and a client that stops reading such a page for a few seconds is cut off. Smaller pages don't wait.
+- The server takes about five connections for each MB of its memory, or fewer if it's short of file descriptors. The next gets `ERR try_again`.
 - Returning numbers doesn't acknowledge a lease, and returned leases still count toward the quota.
 - A repeated request is answered even at the quota, or after the numbers have run out.
 - A repeat, a refusal or a list needs no write, so it's answered even while the disk is full, failing or stalled.

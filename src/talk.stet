@@ -19,13 +19,14 @@ const max_line_size = 256
 // A page of leases with every other number returned is 1 MB of text, and takes this much to build.
 const max_page_memory = 3 << 20
 
-// With no more returned ranges than this, a page is about 30 KB, which needs no memory set aside.
+// With no more returned ranges than this, a page is about 30 KB, and fits in a connection's share.
 const max_ranges_on_small_page = 1_000
 
 pub const options: listener.Options = listener.Options {
   request_read_timeout: 30s,
   shutdown_timeout: 4s,
   files_per_connection: 0,
+  memory_per_connection: 96 << 10,  // enough to build a small page, and hold it for a slow reader
 }
 
 pub fn handle_connection(edit connection: listener.Connection, tokens: config.Tokens) {
