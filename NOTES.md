@@ -1,7 +1,11 @@
 # Notes
 
 ## Open questions
-- **Should the server skip ahead by itself after every crash?** We say no, so a crash leaves no gap in the numbers. The price is that rules 1 and 3 rest on the disk keeping what it has saved: if the ledger's end is lost after a crash, numbers go out again unless the operator runs `start-at` (README.md, "If the ledger is damaged"). To close that, the server would have to save a ceiling in a second place, and skip to it after each crash.
+- **Should numbers stay unique even if the disk loses what it had saved?** We say no: rules 1 and 3 rest on the disk. If the ledger's end is lost after a crash, numbers go out again unless the operator runs `start-at` (README.md, "If the ledger is damaged"). A second file could close that, in one of two ways. Neither helps if the whole folder is replaced by an older copy.
+  - It could hold a ceiling that's saved well ahead, and the server would skip to it after a crash. That costs almost no time, and leaves a gap in the numbers after every crash or power cut.
+  - It could hold the exact next number, saved before each offer is sent. That leaves no gaps, but adds a save to each new lease, and a disk that drops its latest writes could drop both.
+- **Should `start-at` refuse to begin a ledger unless it's told to?** We say no, so one command both begins a ledger and skips ahead. With a mistyped folder it begins a new one and reports success, and the real ledger hasn't skipped. The alternative is a separate command for a new dig.
+- **Should one tablet's connections be limited?** We say no. A tablet with a valid token can take every connection and keep the others out, until its own fall silent for a minute. Clients with no token can't. The alternative is a limit for each tablet.
 - **Is a request a repeat if it has an old key and a different count?** We say no, and refuse it. It's more likely a tablet that has lost track of its keys, and the old block may be on bags already.
 - **Does one server number several excavations?** We say no. A ledger has one sequence, so run a server for each site.
 - **How does the server know which tablet is calling?** The spec doesn't say. Each tablet has a secret token, and its leases belong to the name that goes with the token.
@@ -23,5 +27,5 @@
 - The server takes about five connections for each MB of its memory, or fewer if it's short of file descriptors. The next gets `ERR try_again`.
 - Returning numbers doesn't acknowledge a lease, and returned leases still count toward the quota.
 - A repeated request is answered even at the quota, or after the numbers have run out.
-- A repeat, a refusal or a list needs no write, so it's answered even while the disk is full, failing or stalled.
+- A repeat, a refusal or a list needs no write, so a running server answers it even while the disk is full, failing or slow to save.
 - Only one process can use a ledger at a time, so stop the server before `start-at`. The second exits with 3.

@@ -26,9 +26,9 @@ It prints:
     mon-1 1-50 acknowledged 31-50
 
 - **For real tablets,** listen on the site network's address. Tokens aren't encrypted on the way, so use a network that you trust, or a VPN.
-- **To add a tablet or change a token,** change TABLETS and restart. Leases belong to the name, so give a replacement tablet a new name unless it has the old one's records.
+- **To add a tablet or change a token,** change TABLETS and restart. A token has to be one word of at most 250 bytes, or HELLO can't send it. Leases belong to the name, so give a replacement tablet a new name unless it has the old one's records.
 - **If some numbers are already used on paper,** give `start-at` a higher one. `serve` refuses a folder where no ledger was begun, so a mistyped path can't start again from 1.
-- **If you lose the ledger or restore an old copy,** the server can't know what it offered since. Before you serve, run `start-at` with a number well above any that a tablet could hold. It can skip ahead, and never goes back.
+- **If you lose the ledger or restore an old copy,** the server can't know what it offered since. Before you serve, run `start-at` with a number well above any that a tablet could hold. It can skip ahead, and never goes back. Check the path, since in any other folder it begins a new ledger.
 
 ## If the ledger is damaged
 The server answers OK only once the disk says that the change is saved. So an answer survives a crash, a power cut, a full disk or a write that fails. It may not survive a disk, a repair or a copy that loses what was saved. The leases are in `state.0` or `state.1`, in the ledger's folder.
