@@ -94,7 +94,7 @@ The proofs assume that the libraries which store the ledger and check tokens wor
 
 **Of a connection:**
 - A command is put to the ledger just as it was parsed, and in a name that the token check gave on that connection. No tablet can run `start-at`.
-- The OK for a request, an acknowledgment or a return is made from the ledger's own answer, and only once the store says that it has saved a change, or already has the lease like that. That the change is the one which gave that answer is only tested.
+- The OK for a request, an acknowledgment or a return is made from the ledger's own answer, and only once the store says that it has saved a change, or already has the lease like that. It's only tested that the change is the one which gave that answer, and that a refusal comes from the real ledger.
 - A list is made from the ledger that the store says it has saved.
 
 Blocks come from one sequence, so a tablet can tell from its own blocks how many numbers went to others or were skipped.
