@@ -238,6 +238,15 @@ test "a mistyped folder doesn't start the numbers again, however often it's trie
   })
 }
 
+test "skipping ahead in a mistyped folder is refused, and isn't reported as done" {
+  with_server(() => {
+    expect send("north", "REQUEST a 50") == "OK a 1-50 offered none"
+    send_sigterm()
+    attempt = run_command("--ledger legder start-at 1000")
+    expect attempt.stdout == "" and attempt.exit_code == 2
+  })
+}
+
 test "a ledger can skip ahead and keep its leases, but can't go back" {
   with_server(() => {
     expect send("north", "REQUEST a 50") == "OK a 1-50 offered none"
