@@ -95,6 +95,10 @@ pub data AlreadyPassed { next_number: Int }
 
 // Makes `first` the next number to be offered. Any that this skips are never issued.
 pub fn Ledger.start_at(edit self, first: Number) {
+  // **It succeeds only on a ledger that had been begun,** and never begins one.
+  claim if succeeds { old @is_started }
+  claim @is_started == old @is_started
+
   // It can skip ahead and can't go back, and it leaves every lease alone.
   claim succeeds == (first >= old @next_number)
   claim if succeeds {
@@ -225,9 +229,12 @@ fn Ledger.edit_lease(edit self, id: LeaseId, make_edit: fn(edit Lease) fails Ref
   edited
 }
 
-// Whether the ledger has `answer` under this id, and every other lease is as it was `before`.
+// Whether the ledger has `answer` under this id, every other lease is as it was `before`, and it
+// hasn't been begun meanwhile.
 spec fn Ledger.saves_only(self, before: Ledger, id: LeaseId, answer: Lease) -> Bool {
-  @leases.row(id) == some(answer) and @leases.differs_only_at(before.leases, id)
+  @leases.row(id) == some(answer)
+    and @leases.differs_only_at(before.leases, id)
+    and @is_started == before.is_started
 }
 
 pub data Page { leases: List<(Key, Lease)>, has_more: Bool }

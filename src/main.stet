@@ -51,6 +51,12 @@ fn open_ledger(folder: Path) -> saved_state.OpenStore<Ledger> {
 }
 
 fn start_at(first: Number) {
+  // It reports success only once the ledger has skipped to this number, and the store has saved.
+  claim before Console.line(_) {
+    (any Ledger.start_at(_, number) returned _ { number == first })
+      and saved_state.Database<Ledger>.change<()> returned _
+  }
+
   database.change(
     rules.no_caller(),
     (state, _) => state.start_at(first),
