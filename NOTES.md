@@ -4,7 +4,6 @@
 - **Should numbers stay unique even if the disk loses what it had saved?** We say no: rules 1 and 3 rest on the disk. If the ledger's end is lost after a crash, numbers go out again unless the operator runs `start-at` (README.md, "If the ledger is damaged"). A second file could close that, in one of two ways. Neither helps if the whole folder is replaced by an older copy.
   - It could hold a ceiling that's saved well ahead, and the server would skip to it after a crash. That costs almost no time, and leaves a gap in the numbers after every crash or power cut.
   - It could hold the exact next number, saved before each offer is sent. That leaves no gaps, but adds a save to each new lease, and a disk that drops its latest writes could drop both.
-- **Should `start-at` refuse to begin a ledger unless it's told to?** We say no, so one command both begins a ledger and skips ahead. With a mistyped folder it begins a new one and reports success, and the real ledger hasn't skipped. The alternative is a separate command for a new dig.
 - **Should one tablet's connections be limited?** We say no. A tablet with a valid token can take every connection and keep the others out, until its own fall silent for a minute. Clients with no token can't. The alternative is a limit for each tablet.
 - **Is a request a repeat if it has an old key and a different count?** We say no, and refuse it. It's more likely a tablet that has lost track of its keys, and the old block may be on bags already.
 - **Does one server number several excavations?** We say no. A ledger has one sequence, so run a server for each site.
@@ -18,6 +17,8 @@
 5. A return gives up exactly the numbers that I name, and a refused command changes nothing.
 6. My lease stays mine however long I'm offline. Its block never changes, and an acknowledgment or a return is never undone.
 7. A ledger that was begun stays begun, and its next number never goes back.
+8. Only `begin` ever begins a ledger, and it never changes one that's there.
+9. If `start-at` says that it succeeded, it was on a ledger that had already been begun.
 
 ## Other rules
 - Commands and keys are case-sensitive, and a blank line is a bad command.
@@ -28,4 +29,4 @@
 - Returning numbers doesn't acknowledge a lease, and returned leases still count toward the quota.
 - A repeated request is answered even at the quota, or after the numbers have run out.
 - A repeat, a refusal or a list needs no write, so a running server answers it even while the disk is full, failing or slow to save.
-- Only one process can use a ledger at a time, so stop the server before `start-at`. The second exits with 3.
+- Only one process can use a ledger at a time, so stop the server before `start-at`. The second exits with 3, even if it's `begin`.

@@ -5,7 +5,7 @@ A TCP server that leases blocks of context numbers to an excavation's tablets, s
 ## Running it
 Build it with `stet release`. Then begin a ledger, which is done once for each dig, give each tablet a name and a random token, and serve:
 
-    out/main --ledger ledger start-at 1
+    out/main --ledger ledger begin 1
     NORTH=$(openssl rand -hex 16) SOUTH=$(openssl rand -hex 16)
     TABLETS=north:$NORTH,south:$SOUTH out/main --ledger ledger serve --listen 127.0.0.1:7000 &
 
@@ -27,8 +27,9 @@ It prints:
 
 - **For real tablets,** listen on the site network's address. Tokens aren't encrypted on the way, so use a network that you trust, or a VPN.
 - **To add a tablet or change a token,** change TABLETS and restart. A token has to be one word of at most 250 bytes, or HELLO can't send it. Leases belong to the name, so give a replacement tablet a new name unless it has the old one's records.
-- **If some numbers are already used on paper,** give `start-at` a higher one. `serve` refuses a folder where no ledger was begun, so a mistyped path can't start again from 1.
-- **If you lose the ledger or restore an old copy,** the server can't know what it offered since. Before you serve, run `start-at` with a number well above any that a tablet could hold. It can skip ahead, and never goes back. Check the path, since in any other folder it begins a new ledger.
+- **If some numbers are already used on paper,** give `begin` a higher one, up to 999,999,999. It makes the folder if need be. If the folder has a ledger already, it exits with 2 and changes nothing.
+- **If you restore an old copy of the ledger,** the server can't know what it offered since. Before you serve, run `out/main --ledger ledger start-at N`, with a number well above any that a tablet could hold. It only skips ahead, and never goes back.
+- **If `serve` or `start-at` finds no ledger,** it exits with 2, so a mistyped path can't start the numbers again. First check the path. If the ledger really is lost and you have no copy, run `begin` with a number well above any that a tablet could hold.
 
 ## If the ledger is damaged
 The server answers OK only once the disk says that the change is saved. So an answer survives a crash, a power cut, a full disk or a write that fails. It may not survive a disk, a repair or a copy that loses what was saved. The leases are in `state.0` or `state.1`, in the ledger's folder.
@@ -42,7 +43,7 @@ The server answers OK only once the disk says that the change is saved. So an an
 
 **If it's accepted, the server forgets the lost leases and offers their numbers again.** A lost end looks like a write that the crash interrupted, and can take every lease since the last clean stop. The server may log that it moved some bytes to `state.torn`, but it can also say nothing. So if it didn't stop cleanly, and the disk has had errors or repairs or the folder has been copied since, run `start-at` before you serve, with a number well above any that a tablet could hold. Do the same if a tablet has a lease that its LIST doesn't show. To copy a ledger, first stop the server with SIGTERM, and take the whole folder.
 
-**If it's refused,** both `serve` and `start-at` exit with 4, and say to skip ahead before you serve. Keep a copy of the folder. If the message says that it's cut short, you can remove `state.end` as it suggests, but then run `start-at` in the same way **before you serve**. Otherwise restore a copy or use a new folder, and run `start-at` on that.
+**If it's refused,** `serve`, `start-at` and `begin` all exit with 4, and say to skip ahead before you serve. Keep a copy of the folder. If the message says that it's cut short, you can remove `state.end` as it suggests, but then run `start-at` in the same way **before you serve**. Otherwise restore a copy and run `start-at` on that, or run `begin` in a new folder. Either needs a number well above any that a tablet could hold.
 
 Skipping ahead keeps the numbers unique, and doesn't bring back what was lost. A lost lease's ACK or RETURN gets `ERR no_lease`, and a repeat of its REQUEST gets a new block.
 
@@ -90,24 +91,26 @@ The proofs assume that the libraries which store the ledger and check tokens wor
 - A request, an acknowledgment or a return changes no other lease, and changes nothing if the ledger refuses it. The reason for that refusal depends only on the tablet's own leases and on whether the numbers have run out.
 - A lease's standing is `returned` exactly when every number in its block has been. Otherwise it's `acknowledged` if the tablet has acknowledged it, and `offered` if not.
 - A list has only the tablet's own leases, as they stand, in order and once each. It leaves none out: any that follows the given key is on the page or comes after it. It says `more` exactly when there are more, and then has 100.
-- `start-at` succeeds exactly when it wouldn't go back. It then begins the ledger and sets its next number, and it never changes a lease.
+- `begin` succeeds exactly when the ledger hasn't been begun, and then sets its first number. Otherwise it changes nothing. No other command begins a ledger.
+- `start-at` succeeds exactly when the ledger has been begun and wouldn't go back. It then sets the next number, and it never changes a lease. It prints its success only after that, and once the store says that it has saved a change.
 
 **Of a connection:**
-- A command is put to the ledger just as it was parsed, and in a name that the token check gave on that connection. No tablet can run `start-at`.
+- A command is put to the ledger just as it was parsed, and in a name that the token check gave on that connection. No tablet can run `begin` or `start-at`.
 - The OK for a request, an acknowledgment or a return is made from the ledger's own answer, and only once the store says that it has saved a change, or already has the lease like that. It's only tested that the change is the one which gave that answer, and that a refusal comes from the real ledger.
 - A list is made from the ledger that the store says it has saved.
 
 Blocks come from one sequence, so a tablet can tell from its own blocks how many numbers went to others or were skipped.
 
 ## What's checked as it runs
-Before each save, the server also checks that a new lease has only fresh numbers, that no lease loses anything, and that the ledger stays begun and doesn't go back. The returned ranges are checked as a lease is read from the disk. Leases that are read aren't compared with each other, so the server trusts a ledger that the store accepts (see "If the ledger is damaged").
+Before each save, the server also checks that a new lease has only fresh numbers, that no lease loses anything, and that the ledger stays begun and doesn't go back. `begin` checks that a ledger which was never begun has used no numbers. The returned ranges are checked as a lease is read from the disk. Leases that are read aren't compared with each other, so the server trusts a ledger that the store accepts (see "If the ledger is damaged").
 
 ## What's only tested
 - That what the store has saved survives a crash, a power cut, a full disk or a failed sync, and that a list shows nothing unsaved. Those are simulated, and the built server is also killed under load.
 - That repeats, refusals and lists are still answered while nothing can be saved.
 - Which damage to a ledger is refused, and that skipping ahead works after the rest. Those tests damage the file after a clean stop and after a kill.
 - That a token leads to the right tablet and is never logged or saved, how a line is parsed, and the text of the replies and their sending. Random sessions are compared with a plain model.
-- That commands which arrive together all count, that `start-at` gets the number that was typed, and that `serve` refuses a folder with no ledger.
+- That commands which arrive together all count, that `begin` and `start-at` get the number that was typed, and that `serve` refuses a folder with no ledger.
+- The exit codes and messages, and that a `begin` which is interrupted, or races with another, begins the ledger at most once.
 - The 256 bytes and the 30 seconds for a line, and the silent minute.
 - That clients who don't read their lists can't run the server out of memory. It's proved that memory is set aside before each page unless its returned ranges were counted as 1,000 or fewer. It's only tested that the count is right and the memory is enough: the built server gets 64 MB, and 100 such clients ask for the largest pages.
 - That smaller pages and repeats are answered while memory is short.

@@ -91,7 +91,26 @@ spec fn Ledger.is_sound(self) -> Bool {
 
 pub proof fn new_ledger_is_sound() { claim Ledger {}.is_sound() }
 
-pub data AlreadyPassed { next_number: Int }
+pub data AlreadyBegun {}
+
+// Begins a ledger whose first block starts at `first`.
+pub fn Ledger.begin(edit self, first: Number) {
+  require @is_started or @next_number == 1  // Nothing is leased or skipped until it's begun.
+
+  // **It never changes a ledger that's there.**
+  claim succeeds == not old @is_started
+  claim if succeeds {
+    @is_started and @next_number == first and identical(@leases, old @leases)
+  } else {
+    identical(self, old self)
+  }
+
+  if @is_started { fail AlreadyBegun {} }
+  @next_number = first
+  @is_started = true
+}
+
+pub type CannotSkip = not_begun | already_passed(next_number: Int)
 
 // Makes `first` the next number to be offered. Any that this skips are never issued.
 pub fn Ledger.start_at(edit self, first: Number) {
@@ -100,16 +119,16 @@ pub fn Ledger.start_at(edit self, first: Number) {
   claim @is_started == old @is_started
 
   // It can skip ahead and can't go back, and it leaves every lease alone.
-  claim succeeds == (first >= old @next_number)
+  claim succeeds == (old @is_started and first >= old @next_number)
   claim if succeeds {
     @is_started and @next_number == first and identical(@leases, old @leases)
   } else {
     identical(self, old self)
   }
 
-  if first < @next_number { fail AlreadyPassed { next_number: @next_number } }
+  if not @is_started { fail CannotSkip.not_begun }
+  if first < @next_number { fail CannotSkip.already_passed(@next_number) }
   @next_number = first
-  @is_started = true
 }
 
 pub fn Ledger.lease(self, tablet: Tablet, key: Key) -> Lease? {

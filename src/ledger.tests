@@ -57,7 +57,7 @@ const already_returned: List<Range> = [Range { first: 2, last: 3 }, Range { firs
 // returned 2-3 and 7-9.
 fn is_allowed(make_edit: fn(edit Ledger)) -> Bool {
   var before = Ledger {}
-  before.start_at(1)
+  before.begin(1)
   _ = before.request(north, "a", 10)
   _ = before.acknowledge(north, "a")
   for range in already_returned { _ = before.return_numbers(north, "a", range) }

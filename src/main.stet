@@ -1,5 +1,6 @@
 // Reads the command line, opens the ledger and starts the listener.
 import cli
+import error
 import net
 import system
 import tasks
@@ -7,7 +8,7 @@ import server/config
 import server/listener
 import server/rules
 import server/saved_state
-import ./ledger { AlreadyPassed, Ledger, database }
+import ./ledger { AlreadyBegun, CannotSkip, Ledger, database }
 import ./numbers { Number }
 import ./talk
 
@@ -20,7 +21,8 @@ data Options {
 Options is cli.Cli { action as "COMMAND" }
 
 type Action =
-  | start_at(number: Number)  // begin a ledger at this number, or skip ahead to it
+  | begin(number: Number)     // begin a new dig's ledger at this number
+  | start_at(number: Number)  // skip a ledger ahead to this number
   | serve(ServeOptions)       // answer tablets
 
 data ServeOptions {
@@ -30,10 +32,16 @@ data ServeOptions {
 // The exit code is 2 for a bad setting, 3 if the ledger is in use, 4 if it's damaged, and 1 for any
 // other failure.
 fn main() {
+  // **Only the command `begin` begins a ledger,** and at the number that it was given.
+  claim before Ledger.begin(_, first) {
+    any cli.read<Options>(_, _, _, _, _) returned options { options.action == :begin(first) }
+  }
+
   system.private_file_modes()  // so that this machine's other users can't read what it saves
   given = cli.read<Options>("contexts")
   with saved_state.Store = open_ledger(given.ledger.path()) {
     match given.action {
+      :begin(number) => begin(number)
       :start_at(number) => start_at(number)
       :serve(options) => serve(options.listen)
     }
@@ -46,8 +54,28 @@ fn open_ledger(folder: Path) -> saved_state.OpenStore<Ledger> {
     if e.cause is not :damaged { fail e }
     risk: LogLine = "Careful: a restored or shortened ledger offers its lost numbers again"
     advice: LogLine = "before you serve, run start-at well above any that a tablet could hold"
-    fail config.exit_error(4, "{e}. {risk}, so {advice}")
+    if_lost: LogLine = "If you use a new folder instead, run begin there with such a number"
+    fail config.exit_error(4, "{e}. {risk}, so {advice}. {if_lost}")
   }
+}
+
+fn no_ledger() -> error.Error {
+  check: LogLine = "that folder has no ledger, so first check the path after --ledger"
+  if_lost: LogLine =
+    "if the ledger was lost, it needs a number well above any that a tablet could hold"
+  config.exit_error(2, "{check}. The command begin is for a new dig, and {if_lost}")
+}
+
+fn begin(first: Number) {
+  database.change(rules.no_caller(), (state, _) => state.begin(first)) catch AlreadyBegun(_) {
+    fail config.exit_error(
+      2,
+      "that folder has a ledger already: check --ledger, or use start-at to skip ahead",
+    )
+  }
+
+  database.close()
+  Console.line("began a new ledger, and its first block starts at {first}")
 }
 
 fn start_at(first: Number) {
@@ -57,11 +85,12 @@ fn start_at(first: Number) {
       and saved_state.Database<Ledger>.change<()> returned _
   }
 
-  database.change(
-    rules.no_caller(),
-    (state, _) => state.start_at(first),
-  ) catch AlreadyPassed(passed) {
-    fail config.exit_error(2, "the ledger is already at {passed.next_number}, and can't go back")
+  database.change(rules.no_caller(), (state, _) => state.start_at(first)) catch CannotSkip(reason) {
+    fail match reason {
+      :not_begun => no_ledger()
+      :already_passed(next_number) =>
+        config.exit_error(2, "the ledger is already at {next_number}, and can't go back")
+    }
   }
 
   database.close()
@@ -70,12 +99,7 @@ fn start_at(first: Number) {
 
 fn serve(address: net.Address) {
   // Otherwise a mistyped folder or a disk that isn't mounted would issue every number again.
-  if not database.state().is_started {
-    fail config.exit_error(
-      2,
-      "that folder has no ledger: check --ledger, or use start-at for a new dig",
-    )
-  }
+  if not database.state().is_started { fail no_ledger() }
 
   tokens = config.tokens_from_env("TABLETS")
   database.upkeep().run(() => run_listener(address, tokens))

@@ -15,7 +15,7 @@ const tablets = "TABLETS=north:the-token-of-north,south:the-token-of-south"
 // after it.
 fn with_server(scene: fn()) {
   with_empty_disk(() => {
-    expect run_command("--ledger ledger start-at 1").exit_code == 0
+    expect run_command("--ledger ledger begin 1").exit_code == 0
     start([])
     for tablet in tablet_names { connect(tablet, tablet) }
     scene()
@@ -198,7 +198,7 @@ test "a tablet that's given a new token keeps its leases, and the old token stop
 test "a token is never logged or saved, whether it's right, wrong or sent out of place" {
   with_empty_disk(() => {
     since = checkpoint()
-    expect run_command("--ledger ledger start-at 1").exit_code == 0
+    expect run_command("--ledger ledger begin 1").exit_code == 0
     start([])
     connect("north", "north")
     expect send("north", "REQUEST a-saved-key 5") == "OK a-saved-key 1-5 offered none"
@@ -220,21 +220,96 @@ test "a token is never logged or saved, whether it's right, wrong or sent out of
 
 test "a dig can start after the numbers that it has used on paper" {
   with_empty_disk(() => {
-    expect run_command("--ledger ledger start-at {each("0", "1000000000")}").exit_code == 2
-    expect run_command("--ledger ledger start-at 4001").stdout == "the next block starts at 4001\n"
+    expect run_command("--ledger ledger begin {each("0", "1000000000")}").exit_code == 2
+    begun = run_command("--ledger ledger begin 4001")
+    expect begun.exit_code == 0
+    expect begun.stdout == "began a new ledger, and its first block starts at 4001\n"
     start([])
     connect("north", "north")
     expect send("north", "REQUEST a 50") == "OK a 4001-4050 offered none"
   })
 }
 
+test "a dig can begin at the last number" {
+  with_empty_disk(() => {
+    expect run_command("--ledger ledger begin 999999999").exit_code == 0
+    start([])
+    connect("north", "north")
+    expect send("north", "REQUEST a 2") == "ERR exhausted"
+    expect send("north", "REQUEST a 1") == "OK a 999999999-999999999 offered none"
+  })
+}
+
+fn expect_begun_already() {
+  for number in [101, 1, 5000, 999_999_999] {
+    attempt = run_command("--ledger ledger begin {number}")
+    expect attempt.exit_code == 2 and attempt.stdout == ""
+    expect attempt.stderr.contains("that folder has a ledger already")
+  }
+}
+
+test "a ledger can't be begun again at any number, whether or not it has leased anything" {
+  with_empty_disk(() => {
+    expect run_command("--ledger ledger begin 101").exit_code == 0
+    expect_begun_already()
+    start([])
+    for tablet in tablet_names { connect(tablet, tablet) }
+    expect send("north", "REQUEST mon 50") == "OK mon 101-150 offered none"
+
+    if each(false, true) { power_loss() } else { send_sigterm() }
+    expect_begun_already()
+    start([])
+    reconnect()
+    expect send("north", "REQUEST mon 50") == "OK mon 101-150 offered none"
+    expect send("south", "REQUEST wed 50") == "OK wed 151-200 offered none"
+  })
+}
+
+test "of two begins at once, just one begins the ledger" {
+  with_empty_disk(() => {
+    firsts = [100, 200]
+    codes = simulate(
+      only: [],
+      () => tasks.map(firsts, first => run_command("--ledger ledger begin {first}").exit_code),
+    )
+    expect codes.sorted() is [0, 2 | 3]
+
+    first = firsts[codes.find(0) else panic("neither began it")]
+    start([])
+    connect("north", "north")
+    expect send("north", "REQUEST a 1") == "OK a {first}-{first} offered none"
+  })
+}
+
+test "whatever fails, a begin is either saved or can be run again" {
+  with_empty_disk(() => {
+    interrupted = simulate(() => run_command("--ledger ledger begin 101"))
+    power_loss()
+    again = run_command("--ledger ledger begin 101")
+    was_saved = again.stderr.contains("has a ledger already")
+    expect was_saved or (again.exit_code == 0 and interrupted.stdout == "")
+    start([])
+    connect("north", "north")
+    expect send("north", "REQUEST a 1") == "OK a 101-101 offered none"
+  })
+}
+
+const no_ledger_message =
+  "error: that folder has no ledger, so first check the path after --ledger. The command begin is "
+    + "for a new dig, and if the ledger was lost, it needs a number well above any that a tablet "
+    + "could hold\n"
+
 test "a mistyped folder doesn't start the numbers again, however often it's tried" {
   with_server(() => {
     send_sigterm()
+    action = each("serve --listen 127.0.0.1:8090", "start-at 1", "start-at 1000")
     for _ in 0..2 {
-      attempt = run_command("--ledger legder serve --listen 127.0.0.1:8090")
-      expect attempt.exit_code == 2 and attempt.stderr.contains("that folder has no ledger")
+      attempt = run_command("--ledger legder {action}")
+      expect attempt.exit_code == 2 and attempt.stdout == ""
+      expect attempt.stderr.ends_with(no_ledger_message)
     }
+
+    expect run_command("--ledger legder begin 1").exit_code == 0
   })
 }
 
@@ -253,7 +328,11 @@ test "a ledger can skip ahead and keep its leases, but can't go back" {
     send_sigterm()
     back = run_command("--ledger ledger start-at 50")
     expect back.exit_code == 2 and back.stderr.contains("already at 51")
-    expect run_command("--ledger ledger start-at 1000").exit_code == 0
+    ahead = run_command("--ledger ledger start-at 1000")
+    expect ahead.exit_code == 0 and ahead.stdout == "the next block starts at 1000\n"
+    for number in [999, 0, 1_000_000_000] {
+      expect run_command("--ledger ledger start-at {number}").exit_code == 2
+    }
 
     start([])
     reconnect()
@@ -264,9 +343,15 @@ test "a ledger can skip ahead and keep its leases, but can't go back" {
 
 test "a second process can't use a ledger that's being served" {
   with_server(() => {
-    action = each("serve --listen 127.0.0.1:8091", "start-at 1000")
+    action = each("serve --listen 127.0.0.1:8091", "start-at 1000", "begin 1", "begin 1000")
     expect run_command("--ledger ledger {action}").exit_code == 3
     expect send("north", "REQUEST a 50") == "OK a 1-50 offered none"
+  })
+}
+
+test "a tablet can't begin a ledger" {
+  with_server(() => {
+    expect last_words("{hello("north")}\nBEGIN 1\n") == "OK north\nERR bad_command\n"
   })
 }
 
@@ -550,17 +635,19 @@ fn damage(path: Str, key: Str, how: Damage) {
   write_file(path, bytes)
 }
 
-// Neither command takes the ledger, and an attempt doesn't pave the way for the next. Every way out
+// No command takes the ledger, and an attempt doesn't pave the way for the next. Every way out
 // that the store suggests loses leases, so the message has to say how to keep the numbers unique.
 fn expect_refused_as_damaged() {
   for action in [
     "serve --listen 127.0.0.1:8090",
     "start-at 1000",
+    "begin 1",
     "serve --listen 127.0.0.1:8090",
   ] {
     attempt = start_command("--ledger ledger {action}")
     expect attempt.wait_for_exit(10s) == 4
     expect attempt.stderr().contains("before you serve, run start-at")
+    expect attempt.stderr().contains("new folder instead, run begin")
   }
 }
 

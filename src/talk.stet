@@ -98,6 +98,7 @@ fn run(edit connection: listener.Connection, tablet: Tablet, command: Command) -
   }
 
   claim before Ledger.list(_, caller, after) { caller == tablet and command == :list(after) }
+  claim Ledger.begin never called
   claim Ledger.start_at never called
 
   // A list is made from what the store has saved.

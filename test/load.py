@@ -71,8 +71,8 @@ class Tablet:
             command = f"LIST {key}"
 
 
-def start_ledger(ledger, first):
-    subprocess.run([PROGRAM, "--ledger", ledger, "start-at", str(first)], check=True)
+def begin_ledger(ledger, first):
+    subprocess.run([PROGRAM, "--ledger", ledger, "begin", str(first)], check=True)
 
 
 def ends(block):
@@ -82,7 +82,7 @@ def ends(block):
 
 def check_kills_under_load():
     """Every tablet asks for blocks as fast as it can, and the server is killed three times."""
-    start_ledger("busy", 1)
+    begin_ledger("busy", 1)
     heard = {name: {} for name in TOKENS}
 
     def ask_until_killed(name, tablet, progress):
@@ -122,7 +122,7 @@ def check_kills_under_load():
 
 def check_largest_sizes():
     """One tablet fills its quota with the last numbers, and breaks up a whole page of its leases."""
-    start_ledger("large", 990_000_000)
+    begin_ledger("large", 990_000_000)
     keys = [f"{i:064}" for i in range(10_000)]
     expected = {}
 
@@ -205,7 +205,7 @@ def check_crowded_memory():
 
     Only a page with over 1,000 returned ranges may have to wait. All else is answered as usual.
     """
-    start_ledger("crowded", 100_000_000)
+    begin_ledger("crowded", 100_000_000)
     shapes = {"tablet-0": (0, 0), "tablet-1": (1, 0), "tablet-2": (2, 500), "tablet-3": (101, 10)}
     with Server("crowded"):
         held = {name: lease_and_return(name, *shape) for name, shape in shapes.items()}
