@@ -29,7 +29,7 @@ It prints:
 - **To add a tablet or change a token,** change TABLETS and restart. A token has to be one word of at most 250 bytes, or HELLO can't send it. Leases belong to the name, so give a replacement tablet a new name unless it has the old one's records.
 - **If some numbers are already used on paper,** give `begin` a higher one, up to 999,999,999. It makes the folder if need be. If the folder has a ledger already, it exits with 2 and changes nothing.
 - **If you restore an old copy of the ledger,** the server can't know what it offered since. Before you serve, run `out/main --ledger ledger start-at N`, with a number well above any that a tablet could hold. It only skips ahead, and never goes back.
-- **If `serve` or `start-at` finds no ledger,** it exits with 2, so a mistyped path can't start the numbers again. First check the path. If the ledger really is lost and you have no copy, run `begin` with a number well above any that a tablet could hold.
+- **If `serve` or `start-at` finds no ledger,** it exits with 2 and makes none, so a mistyped path can't start the numbers again. First check the path. If the ledger really is lost and you have no copy, run `begin` with a number well above any that a tablet could hold.
 
 ## If the ledger is damaged
 The server answers OK only once the disk says that the change is saved. So an answer survives a crash, a power cut, a full disk or a write that fails. It may not survive a disk, a repair or a copy that loses what was saved. The leases are in `state.0` or `state.1`, in the ledger's folder.
@@ -37,6 +37,7 @@ The server answers OK only once the disk says that the change is saved. So an an
 | Damage | After a clean stop | After a crash, a kill or a power cut |
 |-|-|-|
 | That file is missing or empty | Refused | Refused |
+| Both files are missing, or both are empty | Taken for no ledger | Taken for no ledger |
 | A lease is garbled, and there are whole ones after it | Refused | Refused |
 | The last leases are cut off, zeroed or garbled | Refused, as long as `state.end` is intact | **May be accepted** |
 | The whole folder is an older copy | **Accepted** | **Accepted** |

@@ -1,6 +1,7 @@
 // Reads the command line, opens the ledger and starts the listener.
 import cli
 import error
+import io
 import net
 import system
 import tasks
@@ -39,13 +40,21 @@ fn main() {
 
   system.private_file_modes()  // so that this machine's other users can't read what it saves
   given = cli.read<Options>("contexts")
-  with saved_state.Store = open_ledger(given.ledger.path()) {
+  folder = given.ledger.path()
+  if given.action is not :begin(_) and has_no_store(folder) { fail no_ledger() }
+  with saved_state.Store = open_ledger(folder) {
     match given.action {
       :begin(number) => begin(number)
       :start_at(number) => start_at(number)
       :serve(options) => serve(options.listen)
     }
   }
+}
+
+// Opening such a folder would make an empty store in it. If the folder can't be read, this returns
+// false, so that opening it says why.
+fn has_no_store(folder: Path) -> Bool {
+  (not io.exists("{folder}/state.0") and not io.exists("{folder}/state.1")) catch _ { false }
 }
 
 // For a damaged ledger, the store suggests ways to go on that would each forget some leases.

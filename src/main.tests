@@ -1,9 +1,9 @@
 // These tests run the real main on a simulated network, disk and clock.
 import tasks
 import server/scenarios {
-  becomes_true, checkpoint, close, count_writes_containing, day, kill, power_loss, read_file_bytes,
-  remove_file, run_command, send_sigterm, set_disk_fault, start, start_command, wait, write_bytes,
-  write_file,
+  becomes_true, checkpoint, close, count_writes_containing, day, kill, main_host, power_loss,
+  read_file_bytes, remove_file, run_command, send_sigterm, set_disk_fault, start, start_command,
+  wait, write_bytes, write_file,
 }
 
 with scenarios
@@ -306,10 +306,39 @@ test "a mistyped folder doesn't start the numbers again, however often it's trie
     for _ in 0..2 {
       attempt = run_command("--ledger legder {action}")
       expect attempt.exit_code == 2 and attempt.stdout == ""
-      expect attempt.stderr.ends_with(no_ledger_message)
+      expect attempt.stderr == no_ledger_message
     }
 
+    expect main_host().edit_disk(disk => not disk.is_folder("legder"))
     expect run_command("--ledger legder begin 1").exit_code == 0
+  })
+}
+
+test "a path to some other folder or to a file gets the same advice, and nothing is put there" {
+  with_empty_disk(() => {
+    write_file("photos/wall.jpg", "a wall")
+    path = each("photos", "photos/wall.jpg")
+    attempt = run_command("--ledger {path} {each("serve --listen 127.0.0.1:8090", "start-at 9")}")
+    expect attempt.exit_code == 2 and attempt.stderr == no_ledger_message
+    expect main_host().edit_disk(disk => disk.files.keys()) == ["photos/wall.jpg"]
+  })
+}
+
+// Leaves a store in which nothing was begun, as earlier versions did when they refused to serve.
+fn open_and_close() {
+  with saved_state.Store = database.open_in("ledger") { database.close() }
+}
+
+test "a store in which no ledger was begun isn't a ledger" {
+  with_empty_disk(() => {
+    main_host().run_function(() => open_and_close() catch e { panic("{e}") })
+    expect read_file_bytes("ledger/state.0") is not none
+    for action in ["start-at 1000", "serve --listen 127.0.0.1:8090", "start-at 1"] {
+      attempt = run_command("--ledger ledger {action}")
+      expect attempt.exit_code == 2 and attempt.stdout == "" and attempt.stderr == no_ledger_message
+    }
+
+    expect run_command("--ledger ledger begin 1").exit_code == 0
   })
 }
 
@@ -669,6 +698,22 @@ test "a ledger whose file is empty or missing is refused, and isn't taken for a 
   with_stopped_server(was_killed: each(false, true), path => {
     if each(false, true) { remove_file(path) } else { write_file(path, "") }
     expect_refused_as_damaged()
+  })
+}
+
+test "a ledger that has lost both of its files is taken for none, and has to be begun again" {
+  with_stopped_server(was_killed: each(false, true), _ => {
+    is_removed = each(false, true)
+    for path in ["ledger/state.0", "ledger/state.1"] {
+      if is_removed { remove_file(path) } else { write_file(path, "") }
+    }
+
+    attempt = run_command("--ledger ledger {each("serve --listen 127.0.0.1:8090", "start-at 9")}")
+    expect attempt.exit_code == 2 and attempt.stderr.ends_with(no_ledger_message)
+    expect run_command("--ledger ledger begin 1000").exit_code == 0
+    start([])
+    reconnect()
+    expect send("south", "REQUEST a 10") == "OK a 1000-1009 offered none"
   })
 }
 
