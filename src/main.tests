@@ -1,4 +1,5 @@
 // These tests run the real main on a simulated network, disk and clock.
+import shlex
 import tasks
 import server/scenarios {
   becomes_true, checkpoint, close, count_writes_containing, day, kill, main_host, power_loss,
@@ -213,6 +214,38 @@ test "a token is never logged or saved, whether it's right, wrong or sent out of
     expect since.places_reached("the-token-of").is_empty()
     expect not since.output().contains("the-token-of")
     expect count_writes_containing("the-token-of") == 0
+  })
+}
+
+// Starts the server on the ledger with this as TABLETS, and returns it once it's had time to
+// listen.
+fn serve_with(setting: Str) -> scenarios.HostProcess {
+  variable = "TABLETS={shlex.join([setting])}"
+  server = start_command("{variable} --ledger ledger serve --listen 127.0.0.1:8090")
+  _ = server.wait_for_exit(5s)
+  server
+}
+
+test "the server doesn't start with a token that has a space or is over 250 bytes" {
+  with_empty_disk(() => {
+    expect run_command("--ledger ledger begin 1").exit_code == 0
+    token = each("red barrow seven trowels", "q".repeat(251)[..], "é".repeat(126)[..])
+    server = serve_with("north:{token},south:the-token-of-south")
+    expect server.stdout() == "" and server.exit_code() == some(2)
+    expect server.stderr().contains("north") and server.stderr().contains("250 bytes")
+    for part in ["barrow", "qq", "é", "the-token-of"] { expect not server.stderr().contains(part) }
+  })
+}
+
+test "a token of 250 bytes signs in, whichever way its line ends" {
+  with_empty_disk(() => {
+    expect run_command("--ledger ledger begin 1").exit_code == 0
+    north = "q".repeat(250)
+    south = "é".repeat(125)
+    start(["TABLETS=north:{north},south:{south}"])
+    before_line_feed = each("", "\r")
+    expect send("north", "HELLO {north}{before_line_feed}") == "OK north"
+    expect send("south", "HELLO {south}{before_line_feed}") == "OK south"
   })
 }
 
