@@ -1,4 +1,5 @@
 // These tests run the real main on a simulated network, disk and clock.
+import json
 import shlex
 import tasks
 import server/scenarios {
@@ -246,6 +247,78 @@ test "a token of 250 bytes signs in, whichever way its line ends" {
     before_line_feed = each("", "\r")
     expect send("north", "HELLO {north}{before_line_feed}") == "OK north"
     expect send("south", "HELLO {south}{before_line_feed}") == "OK south"
+  })
+}
+
+// These mean something to a HELLO, to a list of pairs or to JSON, or take several bytes.
+table Mark       | symbol: Str {
+  space          | " "
+  tab            | "\t"
+  no_break_space | "\u{a0}"
+  accent         | "é"
+  colon          | ":"
+  comma          | ","
+  quote          | "\""
+  backslash      | "\\"
+  brace          | "}"
+}
+
+type Marks = List<Mark> where it.size <= 2
+
+// The last is more than the library that reads TABLETS would take.
+table Length  | bytes: Int {
+  short       | 20
+  under_limit | 249
+  limit       | 250
+  over_limit  | 251
+  huge        | 20_000
+}
+
+type Where = first | middle | last
+data DrawnToken { owner: Caller, length: Length, marks: Marks, at: Where }
+type DrawnTokens = List<DrawnToken> where 1 <= it.size <= 3
+
+// Each token has its own index in it, so that no two are alike.
+fn DrawnToken.text(self, index: Int) -> Text {
+  marks = @marks.map(mark => mark.symbol).join("")
+  rest = "{index}".pad_start(@length.bytes - marks.size, 'q')
+  match @at {
+    :first => marks + rest
+    :middle => "q{marks}{rest[1..]}"
+    :last => rest + marks
+  }
+}
+
+fn setting_for(drawn: [DrawnToken], prefers_json: Bool) -> Text {
+  pairs = List.filled_by(drawn.size, i => (drawn[i].text(i), Text(drawn[i].owner.name)))
+  needs_json = drawn.any(token => token.marks.has(:comma) or token.marks.has(:quote))
+  if prefers_json or needs_json { return " {json.encode(Map.of_pairs(pairs))}\n" }
+  pairs.map(((token, name)) => "{name}:{token}").join(",")
+}
+
+test "either every token signs in, or the server names a tablet whose token couldn't, and stops" (
+  drawn: DrawnTokens,
+  prefers_json: Bool,
+) {
+  with_empty_disk(() => {
+    expect run_command("--ledger ledger begin 1").exit_code == 0
+    server = serve_with(setting_for(drawn, prefers_json))
+    expect not server.stderr().contains("qq")
+    unfit = drawn.filter(
+      token => token.length.bytes > 250 or token.marks.has(:space) or token.marks.has(:tab)
+    )
+
+    if server.stdout().contains("listening") {
+      for i, token in drawn {
+        expect send("tablet-{i}", "HELLO {token.text(i)}") == "OK {token.owner.name}"
+      }
+    } else {
+      expect server.exit_code() == some(2) and server.stderr().contains("250 bytes")
+      named = Caller.all.filter(caller => server.stderr().contains(caller.name))
+      expect named.size == 1 and unfit.any(token => token.owner == named[0])
+    }
+
+    expect server.stdout().contains("listening") == unfit.is_empty()
   })
 }
 
