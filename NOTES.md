@@ -19,6 +19,7 @@
 7. A ledger that was begun stays begun, and its next number never goes back.
 8. Only `begin` ever begins a ledger, and it never changes one that's there.
 9. If `start-at` says that it succeeded, it was on a ledger that had already been begun.
+10. If the server is listening, every token in TABLETS can sign in.
 
 ## Other rules
 - Commands and keys are case-sensitive, and a blank line is a bad command.

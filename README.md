@@ -26,7 +26,7 @@ It prints:
     mon-1 1-50 acknowledged 31-50
 
 - **For real tablets,** listen on the site network's address. Tokens aren't encrypted on the way, so use a network that you trust, or a VPN.
-- **To add a tablet or change a token,** change TABLETS and restart. A token has to be one word of at most 250 bytes, or HELLO can't send it. Leases belong to the name, so give a replacement tablet a new name unless it has the old one's records.
+- **To add a tablet or change a token,** change TABLETS and restart. A token has to be one word of at most 250 bytes, so that HELLO can send it. If one isn't, `serve` names its tablet and exits with 2 before it listens. Leases belong to the name, so give a replacement tablet a new name unless it has the old one's records.
 - **If some numbers are already used on paper,** give `begin` a higher one, up to 999,999,999. It makes the folder if need be. If the folder has a ledger already, it exits with 2 and changes nothing.
 - **If you restore an old copy of the ledger,** the server can't know what it offered since. Before you serve, run `out/main --ledger ledger start-at N`, with a number well above any that a tablet could hold. It only skips ahead, and never goes back.
 - **If `serve` or `start-at` finds no ledger,** it exits with 2 and makes none, so a mistyped path can't start the numbers again. First check the path. If the ledger really is lost and you have no copy, run `begin` with a number well above any that a tablet could hold.
@@ -103,6 +103,8 @@ The proofs assume that the libraries which store the ledger and check tokens wor
 Blocks come from one sequence, so a tablet can tell from its own blocks how many numbers went to others or were skipped.
 
 ## What's checked as it runs
+Before it listens, the server checks that each token would fit in a HELLO and be read back from it.
+
 Before each save, the server also checks that a new lease has only fresh numbers, that no lease loses anything, and that the ledger stays begun and doesn't go back. `begin` checks that a ledger which was never begun has used no numbers. The returned ranges are checked as a lease is read from the disk. Leases that are read aren't compared with each other, so the server trusts a ledger that the store accepts (see "If the ledger is damaged").
 
 ## What's only tested
@@ -110,6 +112,7 @@ Before each save, the server also checks that a new lease has only fresh numbers
 - That repeats, refusals and lists are still answered while nothing can be saved.
 - Which damage to a ledger is refused, and that skipping ahead works after the rest. Those tests damage the file after a clean stop and after a kill.
 - That a token leads to the right tablet and is never logged or saved, how a line is parsed, and the text of the replies and their sending. Random sessions are compared with a plain model.
+- That the check before listening finds every token in TABLETS, so that each can sign in if the server is listening, and that its message shows none of them.
 - That commands which arrive together all count, that `begin` and `start-at` get the number that was typed, and that `serve` refuses a folder with no ledger.
 - The exit codes and messages, and that a `begin` which is interrupted, or races with another, begins the ledger at most once.
 - The 256 bytes and the 30 seconds for a line, and the silent minute.

@@ -11,6 +11,7 @@ import server/rules
 import server/saved_state
 import ./ledger { AlreadyBegun, CannotSkip, Ledger, database }
 import ./numbers { Number }
+import ./tablets
 import ./talk
 
 // Leases blocks of context numbers to tablets, and never issues a number twice.
@@ -110,7 +111,7 @@ fn serve(address: net.Address) {
   // Otherwise a mistyped folder or a disk that isn't mounted would issue every number again.
   if not database.state().is_started { fail no_ledger() }
 
-  tokens = config.tokens_from_env("TABLETS")
+  tokens = tablets.read_tokens()
   database.upkeep().run(() => run_listener(address, tokens))
 }
 

@@ -11,7 +11,7 @@ import server/scenarios {
 with scenarios
 
 const tablet_names: List<Text> = ["north", "south"]
-const tablets = "TABLETS=north:the-token-of-north,south:the-token-of-south"
+const usual_tablets = "TABLETS=north:the-token-of-north,south:the-token-of-south"
 
 // Starts the server on a new ledger, and runs the scene with a connection for each tablet, named
 // after it.
@@ -28,7 +28,7 @@ fn with_empty_disk(scene: fn()) {
   scenarios.run(
     main,
     autostart: false,
-    settings: [tablets, "--ledger", "ledger", "serve", "--listen", "127.0.0.1:8090"],
+    settings: [usual_tablets, "--ledger", "ledger", "serve", "--listen", "127.0.0.1:8090"],
     scene,
   )
 }
@@ -247,6 +247,25 @@ test "a token of 250 bytes signs in, whichever way its line ends" {
     before_line_feed = each("", "\r")
     expect send("north", "HELLO {north}{before_line_feed}") == "OK north"
     expect send("south", "HELLO {south}{before_line_feed}") == "OK south"
+  })
+}
+
+test "a malformed setting is refused without showing a token" {
+  with_empty_disk(() => {
+    expect run_command("--ledger ledger begin 1").exit_code == 0
+    server = serve_with(
+      each(
+        `{"barrow": "north"`,
+        `{barrow: north}`,
+        `'{"barrow": "north"}'`,
+        `"barrow": "north"`,
+        `{"red barrow": "north", "red barrow": "south"}`,
+        "red barrow",
+        "north:red,barrow seven",
+      )
+    )
+    expect server.exit_code() == some(2) and server.stdout() == ""
+    expect server.stderr().contains("TABLETS") and not server.stderr().contains("barrow")
   })
 }
 

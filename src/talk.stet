@@ -15,6 +15,7 @@ import ./protocol { Command }
 import ./refusal { Refusal }
 
 const max_line_size = 256
+pub const max_token_size = max_line_size - "HELLO ".size
 
 // A page of leases with every other number returned is 1 MB of text, and takes this much to build.
 const max_page_memory = 3 << 20
@@ -49,6 +50,13 @@ pub fn handle_connection(edit connection: listener.Connection, tokens: config.To
 
   connection.send(protocol.hello_reply(tablet))
   answer_commands(edit connection, tablet)
+}
+
+// Whether a HELLO with this token would be read whole, and give back the same token.
+pub fn can_send_token(token: Str) -> Bool {
+  token.size <= max_token_size
+    and protocol.parse_hello("HELLO {token}") is some(sent)
+    and sent == token
 }
 
 fn identify(socket: net.Conn, hello: [u8], tokens: config.Tokens) -> Tablet {
