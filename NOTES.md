@@ -1,13 +1,7 @@
 # Notes
 
 ## Open questions
-- **Should numbers stay unique even if the disk loses what it had saved?** We say no: rules 1 and 3 rest on the disk. If the ledger's end is lost after a crash, numbers go out again unless the operator runs `start-at` (README.md, "If the ledger is damaged"). A second file could close that, in one of two ways. Neither helps if the whole folder is replaced by an older copy.
-  - It could hold a ceiling that's saved well ahead, and the server would skip to it after a crash. That costs almost no time, and leaves a gap in the numbers after every crash or power cut.
-  - It could hold the exact next number, saved before each offer is sent. That leaves no gaps, but adds a save to each new lease, and a disk that drops its latest writes could drop both.
-- **Should one tablet's connections be limited?** We say no. A tablet with a valid token can take every connection and keep the others out, until its own fall silent for a minute. Clients with no token can't. The alternative is a limit for each tablet.
-- **Is a request a repeat if it has an old key and a different count?** We say no, and refuse it. It's more likely a tablet that has lost track of its keys, and the old block may be on bags already.
-- **Does one server number several excavations?** We say no. A ledger has one sequence, so run a server for each site.
-- **How does the server know which tablet is calling?** The spec doesn't say. Each tablet has a secret token, and its leases belong to the name that goes with the token.
+None.
 
 ## Rules that must always hold
 1. No number is ever in two leases, even if it was returned, its offer was never acknowledged, or the server restarted.
@@ -20,6 +14,8 @@
 8. Only `begin` ever begins a ledger, and it never changes one that's there.
 9. If `start-at` says that it succeeded, it was on a ledger that had already been begun.
 10. If the server is listening, every token in TABLETS can sign in.
+
+Rules 1 and 3 rest on a disk that keeps what it has saved (README.md, "If the ledger is damaged"). There's to be no second file and no automatic skip, since power cuts are routine on a dig, and a gap after each would waste its numbers.
 
 ## Other rules
 - Commands and keys are case-sensitive, and a blank line is a bad command.
