@@ -1,9 +1,11 @@
-// The saved record of every lease, and the commands that read and change it. Nothing here waits.
+// The saved record of every lease and every trench's range, and the commands that read and change
+// it. Nothing here waits.
 import server/saved_state
 import server/store
 import ./lease { Lease }
-import ./numbers { BlockSize, Key, Number, Range, Tablet, max_number }
+import ./numbers { BlockSize, Key, Number, Range, Tablet, Trench, max_number }
 import ./refusal { Refusal }
+import ./trenches { Ranges, TrenchRange, are_apart, fits_outside, is_outside }
 
 // This keeps a tablet that asks in a loop from using up everyone's numbers and memory.
 const max_leases_per_tablet = 10_000
@@ -16,10 +18,12 @@ type LeaseId = (Tablet, Key)
 pub type Ledger {
   // Whether somebody has said where the numbers start. An empty folder opens as a ledger too.
   pub readonly is_started: Bool = false,
-  // No number from here on has been offered. Blocks are only ever cut from this end.
+  // The main sequence has offered no number from here on, and never offers a lower one.
   pub readonly next_number: Int where 1 <= it <= max_number + 1 = 1,
   // A lease is kept forever, so that a repeat of its request is recognized however late it comes.
   leases: store.Table<LeaseId, Lease> = store.Table(),
+  // The numbers that are set aside for trenches, which the main sequence steps over.
+  ranges: Ranges = store.Table(),
 }
 
 pub Ledger is store.Tables
@@ -40,15 +44,14 @@ pub Ledger is saved_state.Stored {
     )
     proved require stays_started
 
-    blocks_are_fresh = tx.keeps_rule(
-      "a new lease has only numbers that this change used up",
-      after.leases.all_changes(before.leases, (_, was, now) => match (was, now) {
-        (none, some(added)) =>
-          before.next_number <= added.block.first and added.block.last < after.next_number
-        else => true
-      }),
-    )
-    proved require blocks_are_fresh
+    blocks_are_fresh = after.leases.all_changes(before.leases, (_, was, now) => match (was, now) {
+      (none, some(added)) => before.next_number <= added.block.first
+        and added.block.last < after.next_number
+        and trenches.overlapping(after.ranges, added.block) is none
+      else => true
+    })
+
+    tx.guard_rule("a new lease has only numbers that this change used up", blocks_are_fresh)
 
     leases_last = tx.keeps_rule(
       "a lease keeps its tablet, its key, its block and its acknowledgment",
@@ -70,7 +73,26 @@ pub Ledger is saved_state.Stored {
     )
     proved require returns_last
 
+    ranges_last = after.ranges.all_changes(before.ranges, (_, was, now) => match (was, now) {
+      (none, _) => true
+      (some(_), none) => false
+      (some(earlier), some(later)) => later.trench == earlier.trench
+        and later.range == earlier.range
+        and later.next_number >= earlier.next_number
+    })
+
+    tx.guard_rule("a range keeps its trench and its ends, and never gets numbers back", ranges_last)
+
+    ranges_are_fresh = after.ranges.all_changes(before.ranges, (_, was, now) => match (was, now) {
+      (none, some(added)) => after.next_number <= added.range.first
+        and trenches.overlapping(before.ranges, added.range) is none
+      else => true
+    })
+
+    tx.guard_rule("a new range has only numbers that the main sequence had left", ranges_are_fresh)
+
     if not tx.skips_proof {
+      proved require if before.is_sound() { blocks_are_fresh and ranges_last and ranges_are_fresh }
       proved require if before.is_sound() { after.is_sound() }
     }
   }
@@ -79,9 +101,12 @@ pub Ledger is saved_state.Stored {
 // **No number is in two leases,** and no number in a lease is still waiting to be offered. A new
 // ledger is like that, and `rules` has every change keep it so.
 spec fn Ledger.is_sound(self) -> Bool {
-  (every id: LeaseId {
-    if @leases.row(id) is some(held) { held.block.last < @next_number }
-  })
+  are_apart(@ranges)
+    and (every id: LeaseId {
+      if @leases.row(id) is some(held) {
+        held.block.last < @next_number and is_outside(@ranges, held.block.first, held.block.last)
+      }
+    })
     and (every one: LeaseId, other: LeaseId {
       if one != other and @leases.row(one) is some(a) and @leases.row(other) is some(b) {
         a.block.last < b.block.first or b.block.last < a.block.first
@@ -131,6 +156,50 @@ pub fn Ledger.start_at(edit self, first: Number) {
   @next_number = first
 }
 
+pub type CannotSetAside =
+  | not_begun
+  // The range overlaps another, or starts below the main sequence's next number, or both.
+  | taken(overlapped: TrenchRange?, passed_to: Int?)
+
+// Sets these numbers aside for the trench, unless it has just those already. Returns the range as
+// it stands.
+pub fn Ledger.set_aside(edit self, trench: Trench, range: Range) -> TrenchRange {
+  // It never begins a ledger, changes a lease or moves the main sequence.
+  claim identical(self, Ledger { ..old self, ranges: @ranges })
+  claim if fails { identical(self, old self) }
+  claim if succeeds {
+    old @is_started and result.trench == trench and result.range == range
+  }
+
+  // A range that the trench already has stays as it is. Any other has to be wholly free.
+  claim if old @is_started and are_apart(old @ranges) {
+    if (old @ranges).row(range.last) is some(had) and had.trench == trench and had.range == range {
+      succeeds and result == had and identical(self, old self)
+    } else {
+      succeeds
+          == (range.first >= old @next_number and is_outside(old @ranges, range.first, range.last))
+        and if succeeds {
+          result.next_number == range.first
+            and @ranges.row(range.last) == some(result)
+            and @ranges.differs_only_at(old @ranges, range.last)
+        }
+    }
+  }
+
+  if not @is_started { fail CannotSetAside.not_begun }
+  overlapped = trenches.overlapping(@ranges, range)
+  if overlapped is some(had) and had.trench == trench and had.range == range { return had }
+
+  passed_to: Int? = if range.first < @next_number { @next_number } else { none }
+  if overlapped is not none or passed_to is not none {
+    fail CannotSetAside.taken(overlapped, passed_to)
+  }
+
+  added = TrenchRange { trench, range, next_number: range.first }
+  @ranges.insert(range.last, added)
+  added
+}
+
 pub fn Ledger.lease(self, tablet: Tablet, key: Key) -> Lease? {
   claim result == @leases.row((tablet, key))
 
@@ -145,17 +214,14 @@ pub fn Ledger.request(edit self, tablet: Tablet, key: Key, count: BlockSize) -> 
       and succeeds == (original.block.last - original.block.first + 1 == count)
   }
 
-  // A new request gets the next `count` numbers, unless they or the tablet's quota have run out.
-  claim if (old @leases).row((tablet, key)) is none {
-    succeeds
-        == (old @next_number + count - 1 <= 999_999_999
-          and (old @leases).count_under(tablet) < 10_000)
+  // A new request gets `count` numbers, unless they or the tablet's quota have run out.
+  claim if (old @leases).row((tablet, key)) is none and are_apart(old @ranges) {
+    succeeds == ((old self).has_room(count) and (old @leases).count_under(tablet) < 10_000)
       and if succeeds {
-        result.block.first == old @next_number
-          and result.block.last == old @next_number + count - 1
+        result.block.last - result.block.first + 1 == count
           and not result.is_acknowledged
           and result.returned.is_empty()
-          and @next_number == old @next_number + count
+          and @took_next_block(old self, result.block)
       }
   }
 
@@ -182,18 +248,43 @@ pub fn Ledger.request(edit self, tablet: Tablet, key: Key, count: BlockSize) -> 
   }
 
   if @leases.count_under(tablet) >= max_leases_per_tablet { fail Refusal.over_quota }
-  last = Number.of(@next_number + count - 1) else fail Refusal.exhausted
-  offered = Lease(Range { first: @next_number, last })
+  offered = Lease(@take_from_sequence(count))
   @leases.insert((tablet, key), offered)
-  @next_number = last + 1
   offered
+}
+
+fn Ledger.take_from_sequence(edit self, count: BlockSize) -> Range {
+  block = trenches.block_outside(@ranges, @next_number, count) else fail Refusal.exhausted
+  @next_number = block.last + 1
+  block
+}
+
+// Whether a block of `count` numbers fits anywhere.
+spec fn Ledger.has_room(self, count: Int) -> Bool {
+  any first in @next_number..1_000_000_000 { fits_outside(@ranges, first, count) }
+}
+
+// Whether `block` was the lowest of its size that would fit `before`, and the ledger has moved on
+// to just after it.
+spec fn Ledger.took_next_block(self, before: Ledger, block: Range) -> Bool {
+  count = block.last - block.first + 1
+  before.next_number <= block.first
+    and fits_outside(before.ranges, block.first, count)
+    and (every first in before.next_number..block.first {
+      not fits_outside(before.ranges, first, count)
+    })
+    and @next_number == block.last + 1
+    and identical(@ranges, before.ranges)
 }
 
 // Records that the tablet has received its block, and returns the lease.
 pub fn Ledger.acknowledge(edit self, tablet: Tablet, key: Key) -> Lease {
   claim succeeds == ((old @leases).row((tablet, key)) is not none)
   claim if fails { fails Refusal.no_lease }
-  claim if succeeds { @next_number == old @next_number }
+  claim if succeeds {
+    @next_number == old @next_number and identical(@ranges, old @ranges)
+  }
+
   claim if succeeds {
     (old @leases).row((tablet, key)) is some(held)
       and result.is_acknowledged
@@ -227,7 +318,10 @@ pub fn Ledger.return_numbers(edit self, tablet: Tablet, key: Key, unused: Range)
     }
   }
 
-  claim if succeeds { @next_number == old @next_number }
+  claim if succeeds {
+    @next_number == old @next_number and identical(@ranges, old @ranges)
+  }
+
   claim if succeeds {
     (old @leases).row((tablet, key)) is some(held) and result.is_after_return(held, unused)
   }

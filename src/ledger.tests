@@ -48,24 +48,76 @@ test "the returned ranges that are counted for a page are the ones on it" {
   }
 }
 
+// ## Trenches
+
+fn span(first: Number, last: Number) -> Range { Range { first, last } }
+
+// Returns a ledger that was begun at `first`, and has these ranges.
+fn with_ranges(first: Number, ranges: [(Trench, Range)]) -> Ledger {
+  var ledger = Ledger {}
+  ledger.begin(first)
+  for (trench, range) in ranges { _ = ledger.set_aside(trench, range) }
+  ledger
+}
+
+test "a range is refused if it shares even one number with another, and the lowest is named" {
+  var ledger = with_ranges(1, [("T2", span(20, 29)), ("T1", span(10, 19))])
+  (wanted, named) = each(
+    (span(5, 10), "T1"),
+    (span(12, 12), "T1"),
+    (span(11, 19), "T1"),
+    (span(19, 20), "T1"),
+    (span(5, 40), "T1"),
+    (span(29, 40), "T2"),
+  )
+  expect ledger.set_aside(each("T1", "T3"), wanted) fails :taken(some(had), none)
+    and had.trench == named
+  for free in [span(1, 9), span(30, 30)] { expect ledger.set_aside("T3", free).range == free }
+}
+
+test "a range can start at the main sequence's next number, and no lower" {
+  var ledger = with_ranges(51, [])
+  expect ledger.set_aside("T1", span(50, 99)) fails :taken(none, some(51))
+  expect ledger.set_aside("T1", span(51, 99)).left() == 49
+}
+
+test "the main sequence steps over ranges, and over gaps that are too small for the block" {
+  var ledger = with_ranges(1, [("T1", span(11, 19)), ("T2", span(24, 29)), ("T1", span(35, 39))])
+  expect ledger.request(north, "a", 8).block == span(1, 8)
+  expect ledger.request(north, "b", 5).block == span(30, 34)
+  expect ledger.request(north, "c", 1).block == span(40, 40)
+}
+
+test "a block that fits nowhere leaves the main sequence where it was" {
+  var ledger = with_ranges(999_999_990, [("top", span(999_999_995, 999_999_999))])
+  expect ledger.request(north, "a", 6) fails :exhausted
+  expect ledger.request(north, "a", 5).block == span(999_999_990, 999_999_994)
+  expect ledger.request(north, "b", 1) fails :exhausted
+}
+
 // ## The rules for every change
 // These tests break each rule on purpose, which no command does.
 
 const already_returned: List<Range> = [Range { first: 2, last: 3 }, Range { first: 7, last: 9 }]
 
 // Returns whether this edit could be saved, to a ledger in which north has acknowledged 1-10 and
-// returned 2-3 and 7-9.
+// returned 2-3 and 7-9, and T1 has 100-199 with 110 as its next number.
 fn is_allowed(make_edit: fn(edit Ledger)) -> Bool {
   var before = Ledger {}
   before.begin(1)
   _ = before.request(north, "a", 10)
   _ = before.acknowledge(north, "a")
   for range in already_returned { _ = before.return_numbers(north, "a", range) }
+  before.put_range("T1", span(100, 199), next_number: 110)
 
   var after = copy before, tx = saved_state.fake_tx("", Moment.epoch())
   make_edit(edit after)
   saved_state.run_rules(before, after, edit tx)
   tx.broken_rule is none
+}
+
+fn Ledger.put_range(edit self, trench: Trench, range: Range, next_number: Int) {
+  @ranges.put(range.last, TrenchRange { trench, range, next_number })
 }
 
 fn can_add(first: Number, last: Number, next_number: Number) -> Bool {
@@ -96,6 +148,30 @@ test "a new lease can't have a number that was offered before, or that could be 
   expect can_add(11, 20, next_number: 21)
   expect not can_add(10, 20, next_number: 21)
   expect not can_add(11, 21, next_number: 21)
+}
+
+test "a lease from the main sequence can't have a trench's number" {
+  expect can_add(90, 99, next_number: 300) and can_add(200, 209, next_number: 300)
+  expect not can_add(91, 100, next_number: 300)
+  expect not can_add(199, 209, next_number: 300)
+}
+
+fn can_put_range(trench: Trench, range: Range, next_number: Int) -> Bool {
+  is_allowed(ledger => ledger.put_range(trench, range, next_number))
+}
+
+test "a range can't be removed, be resized, change trenches or get numbers back" {
+  expect can_put_range("T1", span(100, 199), next_number: 111)
+  expect not is_allowed(ledger => ledger.ranges.remove(199))
+  expect not can_put_range("T1", span(101, 199), next_number: 110)
+  expect not can_put_range("T2", span(100, 199), next_number: 110)
+  expect not can_put_range("T1", span(100, 199), next_number: 109)
+}
+
+test "a new range can't have a number that the main sequence has passed, or another range has" {
+  expect can_put_range("T2", span(11, 99), next_number: 11)
+  expect not can_put_range("T2", span(10, 99), next_number: 11)
+  expect not can_put_range("T2", span(11, 100), next_number: 11)
 }
 
 test "a lease can't be removed, be given another block or lose its acknowledgment" {

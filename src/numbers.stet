@@ -12,6 +12,9 @@ pub type Tablet = distinct Text
 // The name that a tablet gives a request, and knows the lease by afterward.
 pub type Key = Text where is_key(it)
 
+// A trench's name, which follows the rules for a key.
+pub type Trench = Text where is_key(it)
+
 fn is_key(text: Str) -> Bool {
   1 <= text.size <= 64
     and text.bytes.all(c => c is 'a'..='z' | 'A'..='Z' | '0'..='9' | '-' | '_' | '.')
@@ -23,6 +26,8 @@ pub data Range { first: Number, last: Number } where first <= last
 pub fn Range.size(self) -> Int { @last - @first + 1 }
 
 pub fn Range.covers(self, other: Range) -> Bool { @first <= other.first and other.last <= @last }
+
+pub fn Range.overlaps(self, other: Range) -> Bool { @first <= other.last and other.first <= @last }
 
 pub spec fn includes(ranges: [Range], number: Int) -> Bool {
   ranges.any(range => range.first <= number <= range.last)

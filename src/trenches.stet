@@ -1,0 +1,83 @@
+// The ranges of numbers that are set aside for trenches, and the ways to look one up.
+import server/store
+import ./numbers { BlockSize, Number, Range, Trench }
+
+// One of a trench's ranges. Its numbers go out from the low end.
+pub data TrenchRange {
+  trench: Trench,
+  range: Range,
+  next_number: Int,  // Its numbers from here on haven't been offered or given up.
+} where range.first <= next_number <= range.last + 1
+
+// How many numbers it can still offer.
+pub fn TrenchRange.left(self) -> Int { @range.last + 1 - @next_number }
+
+// A range's key is its last number, so one lookup finds the range that has a number or follows it.
+pub type Ranges = store.Table<Number, TrenchRange>
+
+// Whether each range is kept under its last number, and no two overlap.
+pub spec fn are_apart(ranges: Ranges) -> Bool {
+  (every key: Number {
+    if ranges.row(key) is some(kept) { kept.range.last == key }
+  })
+    and (every low: Number, high: Number {
+      if low < high and ranges.row(low) is not none and ranges.row(high) is some(later) {
+        low < later.range.first
+      }
+    })
+}
+
+// Whether none of the numbers from `first` to `last` is in a range.
+pub spec fn is_outside(ranges: Ranges, first: Int, last: Int) -> Bool {
+  every key: Number {
+    if ranges.row(key) is some(kept) { kept.range.last < first or last < kept.range.first }
+  }
+}
+
+// Returns the lowest range that has any of these numbers.
+pub fn overlapping(ranges: Ranges, wanted: Range) -> TrenchRange? {
+  claim if are_apart(ranges) {
+    if result is some(found) {
+      ranges.row(found.range.last) == result and found.range.overlaps(wanted)
+    } else {
+      is_outside(ranges, wanted.first, wanted.last)
+    }
+  }
+
+  [(_, nearest)] = ranges.all().from(wanted.first).limit(1).to_list() else return none
+  if nearest.range.overlaps(wanted) { nearest } else { none }
+}
+
+// Returns the lowest block of `count` numbers, from `start` on, that's outside every range.
+pub fn block_outside(ranges: Ranges, start: Int, count: BlockSize) -> Range? {
+  require 1 <= start <= 1_000_000_000
+
+  claim if result is some(block) {
+    start <= block.first and block.last - block.first + 1 == count
+  }
+
+  claim if are_apart(ranges) and result is some(block) { fits_outside(ranges, block.first, count) }
+  claim if are_apart(ranges) {
+    every first in start..(result?.first else 1_000_000_000) {
+      not fits_outside(ranges, first, count)
+    }
+  }
+
+  var first = start
+  loop {
+    invariant start <= first <= 1_000_000_000
+    invariant if are_apart(ranges) {
+      every passed in start..first { not fits_outside(ranges, passed, count) }
+    }
+
+    last = try Number.of(first + count - 1)
+    block = Range { first, last }
+    in_the_way = overlapping(ranges, block) else return block
+    first = in_the_way.range.last + 1
+  }
+}
+
+// Whether the main sequence could offer `count` numbers from `first`, if it hadn't passed them.
+pub spec fn fits_outside(ranges: Ranges, first: Int, count: Int) -> Bool {
+  first + count - 1 <= 999_999_999 and is_outside(ranges, first, first + count - 1)
+}
