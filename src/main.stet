@@ -9,26 +9,48 @@ import server/config
 import server/listener
 import server/rules
 import server/saved_state
-import ./ledger { AlreadyBegun, CannotSkip, Ledger, database }
-import ./numbers { Number }
+import ./ledger { AlreadyBegun, CannotSetAside, CannotSkip, Ledger, database }
+import ./numbers { Number, Range, Trench }
+import ./protocol { range_text }
 import ./tablets
 import ./talk
+import ./trenches { TrenchRange }
 
 // Leases blocks of context numbers to tablets, and never issues a number twice.
 data Options {
   ledger: cli.File,  // the folder that holds the ledger
   action: Action,
-}
+} where has_good_name(action), "NAME has to be 1 to 64 letters, digits, dashes, underscores or dots"
 
 Options is cli.Cli { action as "COMMAND" }
 
 type Action =
-  | begin(number: Number)     // begin a new dig's ledger at this number
-  | start_at(number: Number)  // skip a ledger ahead to this number
-  | serve(ServeOptions)       // answer tablets
+  | begin(number: Number)                            // begin a new dig's ledger at this number
+  | start_at(number: Number)                         // skip a ledger ahead to this number
+  | trench(name: cli.AnyText, range: RangeArgument)  // set FIRST-LAST aside for a trench
+  | serve(ServeOptions)                              // answer tablets
 
 data ServeOptions {
   listen: net.Address,  // where tablets connect
+}
+
+// Like a key, a trench's name may begin with a dash, so it's read as any text and then checked.
+fn has_good_name(action: Action) -> Bool {
+  if action is :trench(name, _) { Trench.of(name.text()) is not none } else { true }
+}
+
+data RangeArgument { numbers: Range }
+
+RangeArgument is Shown {
+  fn text(self) -> Text { range_text(@numbers) }
+}
+
+RangeArgument is FromText {
+  misfit = "has to be FIRST-LAST, from low to high and within 1-999999999"
+
+  fn read(text: Str) -> RangeArgument? {
+    RangeArgument { numbers: protocol.parse_range(text) catch _ { return none } }
+  }
 }
 
 // The exit code is 2 for a bad setting, 3 if the ledger is in use, 4 if it's damaged, and 1 for any
@@ -47,6 +69,7 @@ fn main() {
     match given.action {
       :begin(number) => begin(number)
       :start_at(number) => start_at(number)
+      :trench(name, range) => set_aside(Trench(name.text()), range.numbers)
       :serve(options) => serve(options.listen)
     }
   }
@@ -105,6 +128,46 @@ fn start_at(first: Number) {
 
   database.close()
   Console.line("the next block starts at {first}")
+}
+
+fn set_aside(trench: Trench, range: Range) {
+  // It prints only the ledger's answer for this trench and range, once the store has saved.
+  claim before Console.print(line) {
+    (any Ledger.set_aside(_, name, numbers) returned kept {
+      name == trench and numbers == range and line == trench_line(kept)
+    }) and saved_state.Database<Ledger>.change<TrenchRange> returned _
+  }
+
+  kept = database.change(
+    rules.no_caller(),
+    (state, _) => state.set_aside(trench, range),
+  ) catch CannotSetAside(reason) {
+    fail match reason {
+      :not_begun => no_ledger()
+      :taken(overlapped, passed_to) => range_is_taken(overlapped, passed_to)
+    }
+  }
+
+  database.close()
+  Console.print(trench_line(kept))
+}
+
+fn range_is_taken(overlapped: TrenchRange?, passed_to: Int?) -> error.Error {
+  var message: LogLine = "that range isn't free"
+  if overlapped is some(other) {
+    message.add(". It overlaps {range_text(other.range)}, which is for trench {other.trench}")
+  }
+
+  if passed_to is some(next_number) {
+    message.add(". It starts below the main sequence's next number, which is {next_number}")
+  }
+
+  config.exit_error(2, message)
+}
+
+// This isn't a LogLine, which would put the longest names in quotes.
+fn trench_line(kept: TrenchRange) -> Text {
+  "trench {kept.trench} has {range_text(kept.range)}, with {kept.left()} left"
 }
 
 fn serve(address: net.Address) {

@@ -427,7 +427,8 @@ const no_ledger_message =
 test "a mistyped folder doesn't start the numbers again, however often it's tried" {
   with_server(() => {
     send_sigterm()
-    action = each("serve --listen 127.0.0.1:8090", "start-at 1", "start-at 1000")
+    action =
+      each("serve --listen 127.0.0.1:8090", "start-at 1", "start-at 1000", "trench T3 300-399")
     for _ in 0..2 {
       attempt = run_command("--ledger legder {action}")
       expect attempt.exit_code == 2 and attempt.stdout == ""
@@ -458,7 +459,12 @@ test "a store in which no ledger was begun isn't a ledger" {
   with_empty_disk(() => {
     main_host().run_function(() => open_and_close() catch e { panic("{e}") })
     expect read_file_bytes("ledger/state.0") is not none
-    for action in ["start-at 1000", "serve --listen 127.0.0.1:8090", "start-at 1"] {
+    for action in [
+      "start-at 1000",
+      "trench T3 300-399",
+      "serve --listen 127.0.0.1:8090",
+      "start-at 1",
+    ] {
       attempt = run_command("--ledger ledger {action}")
       expect attempt.exit_code == 2 and attempt.stdout == "" and attempt.stderr == no_ledger_message
     }
@@ -497,7 +503,13 @@ test "a ledger can skip ahead and keep its leases, but can't go back" {
 
 test "a second process can't use a ledger that's being served" {
   with_server(() => {
-    action = each("serve --listen 127.0.0.1:8091", "start-at 1000", "begin 1", "begin 1000")
+    action = each(
+      "serve --listen 127.0.0.1:8091",
+      "start-at 1000",
+      "begin 1",
+      "begin 1000",
+      "trench T3 300-399",
+    )
     expect run_command("--ledger ledger {action}").exit_code == 3
     expect send("north", "REQUEST a 50") == "OK a 1-50 offered none"
   })
@@ -506,6 +518,112 @@ test "a second process can't use a ledger that's being served" {
 test "a tablet can't begin a ledger" {
   with_server(() => {
     expect last_words("{hello("north")}\nBEGIN 1\n") == "OK north\nERR bad_command\n"
+  })
+}
+
+// ## Trenches
+
+// Runs a command on the ledger, which has to succeed. Returns what it printed.
+fn output_of(action: Str) -> Text {
+  done = run_command("--ledger ledger {action}")
+  expect done.exit_code == 0
+  done.stdout
+}
+
+// Runs a command on the ledger, which has to exit with 2 and print nothing. Returns its message.
+fn refusal_of(action: Str) -> Text {
+  attempt = run_command("--ledger ledger {action}")
+  expect attempt.exit_code == 2 and attempt.stdout == ""
+  attempt.stderr
+}
+
+// Stops the server for as long as the commands take.
+fn while_stopped(commands: fn()) {
+  send_sigterm()
+  commands()
+  start([])
+  reconnect()
+}
+
+// The next few functions are the stages of one dig, and each carries on from the one before.
+fn set_three_ranges_aside() {
+  expect send("north", "REQUEST old 50") == "OK old 1-50 offered none"
+  while_stopped(() => {
+    expect output_of("trench T1 100-199") == "trench T1 has 100-199, with 100 left\n"
+    expect output_of("trench T4 400-499") == "trench T4 has 400-499, with 100 left\n"
+    expect output_of("trench T2 200-299") == "trench T2 has 200-299, with 100 left\n"
+    overlap = refusal_of("trench T3 299-399")
+    expect overlap.contains("T2") and overlap.contains("200-299")
+    expect refusal_of("trench T3 50-99").contains("51")
+    for arguments in ["T1 100-150", "T3 100-199", "T3 399-300", "a/b 300-399"] {
+      _ = refusal_of("trench {arguments}")
+    }
+  })
+}
+
+fn step_over_the_ranges() {
+  expect send("north", "REQUEST m1 40") == "OK m1 51-90 offered none"
+  expect send("north", "REQUEST m2 10") == "OK m2 300-309 offered none"
+  expect send("north", "REQUEST m3 90") == "OK m3 310-399 offered none"
+  expect send("north", "REQUEST m4 1") == "OK m4 500-500 offered none"
+}
+
+test "a dig is numbered by trench" {
+  with_server(() => {
+    set_three_ranges_aside()
+    step_over_the_ranges()
+  })
+}
+
+test "a trench can be given its own range again, even after the main sequence has passed it" {
+  with_server(() => {
+    while_stopped(() => { _ = output_of("trench T1 1-9") })
+    expect send("north", "REQUEST a 5") == "OK a 10-14 offered none"
+    send_sigterm()
+    expect output_of("trench T1 1-9") == "trench T1 has 1-9, with 9 left\n"
+    expect refusal_of("trench T2 1-9")
+      == "error: that range isn't free. It overlaps 1-9, which is for trench T1. It starts below "
+        + "the main sequence's next number, which is 15\n"
+  })
+}
+
+test "whatever could be a key can name a trench, and is printed as it is" {
+  with_empty_disk(() => {
+    _ = output_of("begin 1")
+    name = each("k".repeat(64)[..], "-north", "7", "none", "A_b.9")
+    expect output_of("trench {name} 1-999999999")
+      == "trench {name} has 1-999999999, with 999999999 left\n"
+  })
+}
+
+test "a malformed name or range is refused before the ledger is opened" {
+  with_server(() => {
+    for name in ["''", "é", "'T 1'", "k".repeat(65)[..]] {
+      expect refusal_of("trench {name} 1-9").contains("1 to 64 letters")
+    }
+
+    for range in ["5", "5-", "-5", "6-5", "0-5", "+1-5", "1-1000000000", "1-2-3", "1-2,4-5"] {
+      expect refusal_of("trench T1 {range}").contains("FIRST-LAST")
+    }
+  })
+}
+
+test "a tablet can't set a range aside" {
+  with_server(() => {
+    expect last_words("{hello("north")}\n{each("trench", "TRENCH")} T1 1-9\n")
+      == "OK north\nERR bad_command\n"
+  })
+}
+
+test "whatever fails, a range that was reported is kept" {
+  with_empty_disk(() => {
+    _ = output_of("begin 1")
+    interrupted = simulate(() => run_command("--ledger ledger trench T1 1-9"))
+    power_loss()
+    start([])
+    connect("north", "north")
+    block = block_in(send("north", "REQUEST a 1"))
+    expect block == "10-10" or (block == "1-1" and interrupted.stdout == "")
   })
 }
 
@@ -795,6 +913,7 @@ fn expect_refused_as_damaged() {
   for action in [
     "serve --listen 127.0.0.1:8090",
     "start-at 1000",
+    "trench T3 300-399",
     "begin 1",
     "serve --listen 127.0.0.1:8090",
   ] {

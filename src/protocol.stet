@@ -36,7 +36,7 @@ fn parse_count(word: Str) -> BlockSize {
   BlockSize.of(parse_digits(word)) else fail Refusal.bad_argument
 }
 
-fn parse_range(word: Str) -> Range {
+pub fn parse_range(word: Str) -> Range {
   (first_word, last_word) = word.cut('-')
   first = parse_number(first_word)
   last = parse_number(last_word else fail Refusal.bad_argument)
@@ -72,4 +72,4 @@ fn lease_text(key: Key, lease: Lease) -> Text {
   "{key} {range_text(lease.block)} {lease.standing().name} {returned}"
 }
 
-fn range_text(range: Range) -> Text { "{range.first}-{range.last}" }
+pub fn range_text(range: Range) -> Text { "{range.first}-{range.last}" }
