@@ -412,6 +412,53 @@ pub fn Ledger.ranges_on_page(self, tablet: Tablet, after: Key?) -> Int {
     .sum()
 }
 
+pub data RangePage { ranges: List<TrenchRange>, has_more: Bool }
+
+// Returns every trench's ranges in numerical order, from the first that starts above `above`.
+pub fn Ledger.list_ranges(self, above: Number?) -> RangePage {
+  // They're the ledger's ranges as they stand, in order and once each.
+  claim if are_apart(@ranges) {
+    (every shown in result.ranges {
+      @ranges.row(shown.range.last) == some(shown) and shown.range.first > (above else 0)
+    })
+      and (every i in 1..result.ranges.size {
+        result.ranges[i - 1].range.last < result.ranges[i].range.first
+      })
+  }
+
+  // **No range is left out.** One that isn't on this page comes after it, and the page says so.
+  claim if are_apart(@ranges) {
+    every key: Number {
+      if @ranges.row(key) is some(kept) and kept.range.first > (above else 0) {
+        result.ranges.has(kept)
+          or (result.has_more
+            and every shown in result.ranges { shown.range.last < kept.range.first })
+      }
+    }
+  }
+
+  // A page says that there's more only if it's full, and there is.
+  claim result.ranges.size <= 100
+  claim if result.has_more and are_apart(@ranges) {
+    result.ranges.size == 100 and any key: Number {
+      @ranges.row(key) is not none and result.ranges[99].range.last < key
+    }
+  }
+
+  // A range that has the number itself doesn't start above it.
+  start: Number? = if above is some(number) {
+    trenches.overlapping(@ranges, Range { first: number, last: number })?.range.last else number
+  } else {
+    none
+  }
+
+  rows = @ranges.all().after(start).limit(page_size + 1).to_list()
+  RangePage {
+    ranges: rows.first_items(page_size).map(((_, kept)) => kept),
+    has_more: rows.size > page_size,
+  }
+}
+
 spec fn follows(key: Key, after: Key?) -> Bool {
   if after is some(last) { last < key } else { true }
 }

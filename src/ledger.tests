@@ -95,6 +95,17 @@ test "a block that fits nowhere leaves the main sequence where it was" {
   expect ledger.request(north, "b", 1) fails :exhausted
 }
 
+test "ranges are listed 100 at a time, from the first that starts above the given number" {
+  all = List.filled_by(103, i => span(10 * i + 10, 10 * i + 10 + i % 10))
+  ledger = with_ranges(1, all.reversed().map(range => (Trench("T{range.first % 7}"), range)))
+  for above in 0..1050 {
+    later = all.filter(range => range.first > above)
+    page = ledger.list_ranges(Number.of(above))
+    expect page.ranges.map(kept => kept.range) == later.first_items(100)
+    expect page.has_more == (later.size > 100)
+  }
+}
+
 // ## The rules for every change
 // These tests break each rule on purpose, which no command does.
 

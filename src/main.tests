@@ -548,6 +548,7 @@ fn while_stopped(commands: fn()) {
 // The next few functions are the stages of one dig, and each carries on from the one before.
 fn set_three_ranges_aside() {
   expect send("north", "REQUEST old 50") == "OK old 1-50 offered none"
+  expect send("north", "TRENCHES") == "OK 0 end"
   while_stopped(() => {
     expect output_of("trench T1 100-199") == "trench T1 has 100-199, with 100 left\n"
     expect output_of("trench T4 400-499") == "trench T4 has 400-499, with 100 left\n"
@@ -572,6 +573,20 @@ test "a dig is numbered by trench" {
   with_server(() => {
     set_three_ranges_aside()
     step_over_the_ranges()
+  })
+}
+
+test "101 trenches take two pages, and the main sequence steps over them all" {
+  with_empty_disk(() => {
+    _ = output_of("begin 1")
+    for i in 1..=101 { _ = output_of("trench t{i} {i}00-{i}99") }
+    start([])
+    connect("north", "north")
+    lines = List.filled_by(100, i => "t{i + 1} {i + 1}00-{i + 1}99 100")
+    expect send("north", "TRENCHES") == "OK 100 more\n{lines.join("\n")}"
+    expect send("north", "TRENCHES 10000") == "OK 1 end\nt101 10100-10199 100"
+    expect send("north", "REQUEST a 99") == "OK a 1-99 offered none"
+    expect send("north", "REQUEST b 1") == "OK b 10200-10200 offered none"
   })
 }
 

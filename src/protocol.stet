@@ -1,6 +1,6 @@
 // The text of commands and replies. README.md describes them.
 import ./lease { Lease }
-import ./ledger { Page }
+import ./ledger { Page, RangePage }
 import ./numbers { BlockSize, Key, Number, Range, Tablet }
 import ./refusal { Refusal }
 
@@ -9,6 +9,7 @@ pub type Command =
   | acknowledge(key: Key)
   | return_numbers(key: Key, unused: Range)
   | list(after: Key?)
+  | list_ranges(above: Number?)
 
 // Returns the token in a connection's first line, or none if that isn't a HELLO.
 pub fn parse_hello(line: [u8]) -> Text? {
@@ -26,6 +27,8 @@ pub fn parse(line: [u8]) -> Command {
     ["RETURN", key, unused] => :return_numbers(parse_key(key), parse_range(unused))
     ["LIST"] => :list(none)
     ["LIST", after] => :list(parse_key(after))
+    ["TRENCHES"] => :list_ranges(none)
+    ["TRENCHES", above] => :list_ranges(parse_number(above))
     else => fail Refusal.bad_command
   }
 }
@@ -55,9 +58,22 @@ pub fn hello_reply(tablet: Tablet) -> Text { "OK {Text(tablet)}\n" }
 pub fn lease_reply(key: Key, lease: Lease) -> Text { "OK {lease_text(key, lease)}\n" }
 
 pub fn page_reply(page: Page) -> Text {
-  var reply = "OK {page.leases.size} {if page.has_more { "more" } else { "end" }}\n"
+  var reply = page_heading(page.leases.size, page.has_more)
   for (key, held) in page.leases { reply.add("{lease_text(key, held)}\n") }
   reply
+}
+
+pub fn range_page_reply(page: RangePage) -> Text {
+  var reply = page_heading(page.ranges.size, page.has_more)
+  for kept in page.ranges {
+    reply.add("{kept.trench} {range_text(kept.range)} {kept.left()}\n")
+  }
+
+  reply
+}
+
+fn page_heading(lines: Int, has_more: Bool) -> Text {
+  "OK {lines} {if has_more { "more" } else { "end" }}\n"
 }
 
 pub fn refusal_reply(reason: Refusal) -> Text { "ERR {reason.name}\n" }

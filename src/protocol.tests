@@ -17,6 +17,13 @@ test "a return names the first and the last of its numbers" {
   expect parse("RETURN a {malformed}") fails :bad_argument
 }
 
+test "the trenches' ranges can be listed from a context number" {
+  expect parse("TRENCHES") == :list_ranges(none)
+  expect parse("TRENCHES 999999999") == :list_ranges(999_999_999)
+  expect parse("TRENCHES {each("0", "1000000000", "-1", "T1", "1-9")}") fails :bad_argument
+  expect parse("TRENCHES 1 2") fails :bad_command
+}
+
 test "anything else isn't a command" {
   expect parse(
     each("", "request a 5", "REQUEST a", "REQUEST a 5 5", "ACK", "RETURN a", "LIST a b")

@@ -106,11 +106,17 @@ fn run(edit connection: listener.Connection, tablet: Tablet, command: Command) -
   }
 
   claim before Ledger.list(_, caller, after) { caller == tablet and command == :list(after) }
+  claim before Ledger.list_ranges(_, above) { command == :list_ranges(above) }
   claim Ledger.begin never called
   claim Ledger.start_at never called
+  claim Ledger.set_aside never called
 
   // A list is made from what the store has saved.
   claim before Ledger.list(listed, _, _) {
+    any saved_state.Database<Ledger>.state(_) returned saved { identical(listed, saved.value) }
+  }
+
+  claim before Ledger.list_ranges(listed, _) {
     any saved_state.Database<Ledger>.state(_) returned saved { identical(listed, saved.value) }
   }
 
@@ -135,6 +141,9 @@ fn run(edit connection: listener.Connection, tablet: Tablet, command: Command) -
         result == protocol.lease_reply(key, held)
       }
       :list(_) => any Ledger.list(_, _, _) returned page { result == protocol.page_reply(page) }
+      :list_ranges(_) => any Ledger.list_ranges(_, _) returned page {
+        result == protocol.range_page_reply(page)
+      }
     }
   }
 
@@ -161,6 +170,7 @@ fn run(edit connection: listener.Connection, tablet: Tablet, command: Command) -
 
       protocol.page_reply(database.state().list(tablet, after))
     }
+    :list_ranges(above) => protocol.range_page_reply(database.state().list_ranges(above))
   }
 }
 
