@@ -94,6 +94,7 @@ pub Ledger is saved_state.Stored {
     if not tx.skips_proof {
       proved require if before.is_sound() { blocks_are_fresh and ranges_last and ranges_are_fresh }
       proved require if before.is_sound() { after.is_sound() }
+      proved require if before.is_sound() { after.keeps_floors_of(before) }
     }
   }
 }
@@ -112,6 +113,20 @@ spec fn Ledger.is_sound(self) -> Bool {
         a.block.last < b.block.first or b.block.last < a.block.first
       }
     })
+}
+
+// **No new lease has a number that `start-at` skipped.** If nothing was left below some number
+// `before`, then nothing is now, and no lease that's been added has a number below it.
+spec fn Ledger.keeps_floors_of(self, before: Ledger) -> Bool {
+  every floor: Int {
+    if before.has_nothing_left_below(floor) {
+      @has_nothing_left_below(floor) and every id: LeaseId {
+        if before.leases.row(id) is none and @leases.row(id) is some(added) {
+          added.block.first >= floor
+        }
+      }
+    }
+  }
 }
 
 pub proof fn new_ledger_is_sound() { claim Ledger {}.is_sound() }
@@ -137,8 +152,14 @@ pub fn Ledger.begin(edit self, first: Number) {
 
 pub type CannotSkip = not_begun | already_passed(next_number: Int)
 
-// Makes `first` the next number to be offered. Any that this skips are never issued.
-pub fn Ledger.start_at(edit self, first: Number) {
+pub data Skipped {
+  has_ranges: Bool,
+  shortened: List<TrenchRange>,  // the ranges that lost numbers, in order and as they now stand
+}
+
+// Makes `first` the main sequence's next number, and gives up every number below it that a range
+// has left. Any that this skips are never issued.
+pub fn Ledger.start_at(edit self, first: Number) -> Skipped {
   // **It succeeds only on a ledger that had been begun,** and never begins one.
   claim if succeeds { old @is_started }
   claim @is_started == old @is_started
@@ -151,9 +172,38 @@ pub fn Ledger.start_at(edit self, first: Number) {
     identical(self, old self)
   }
 
+  // **Nothing below `first` is left to offer,** and a range loses no other number.
+  claim if succeeds { @has_nothing_left_below(first) }
+  claim if succeeds {
+    every key: Number {
+      @ranges.row(key) == (old @ranges).row(key)?.skipped_to(first)
+    }
+  }
+
   if not @is_started { fail CannotSkip.not_begun }
   if first < @next_number { fail CannotSkip.already_passed(@next_number) }
   @next_number = first
+
+  var shortened = List<TrenchRange>()
+  keys = @ranges.keys_in(:all)
+  for key in keys {
+    earlier = @ranges.get(key) else panic("a range is never removed")
+    later = earlier.skipped_to(first)
+    if later != earlier {
+      @ranges.put(key, later)
+      shortened.push(later)
+    }
+  }
+
+  Skipped { has_ranges: not keys.is_empty(), shortened }
+}
+
+spec fn Ledger.has_nothing_left_below(self, floor: Int) -> Bool {
+  @next_number >= floor and every key: Number {
+    if @ranges.row(key) is some(kept) {
+      kept.next_number >= floor or kept.next_number > kept.range.last
+    }
+  }
 }
 
 pub type CannotSetAside =

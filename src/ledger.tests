@@ -106,6 +106,21 @@ test "ranges are listed 100 at a time, from the first that starts above the give
   }
 }
 
+test "skipping ahead gives up a range's numbers below that one, and no others" {
+  (first, left) = each((1, 10), (10, 10), (11, 9), (19, 1), (20, 0), (21, 0), (999_999_999, 0))
+  var ledger = with_ranges(1, [("T1", span(10, 19))])
+  shortened = ledger.start_at(first).shortened
+  expect ledger.list_ranges(none).ranges.map(kept => kept.left()) == [left]
+  expect shortened == if left == 10 { [] } else { ledger.list_ranges(none).ranges }
+}
+
+test "skipping to the main sequence's own next number gives up the ranges that it has passed" {
+  var ledger = with_ranges(1, [("T1", span(1, 9))])
+  expect ledger.request(north, "a", 5).block == span(10, 14)
+  expect ledger.start_at(14) fails :already_passed(15)
+  expect ledger.start_at(15).shortened.map(kept => kept.left()) == [0]
+}
+
 // ## The rules for every change
 // These tests break each rule on purpose, which no command does.
 

@@ -9,7 +9,7 @@ import server/config
 import server/listener
 import server/rules
 import server/saved_state
-import ./ledger { AlreadyBegun, CannotSetAside, CannotSkip, Ledger, database }
+import ./ledger { AlreadyBegun, CannotSetAside, CannotSkip, Ledger, Skipped, database }
 import ./numbers { Number, Range, Trench }
 import ./protocol { range_text }
 import ./tablets
@@ -113,12 +113,15 @@ fn begin(first: Number) {
 
 fn start_at(first: Number) {
   // It reports success only once the ledger has skipped to this number, and the store has saved.
-  claim before Console.line(_) {
+  claim before Console.print(_) {
     (any Ledger.start_at(_, number) returned _ { number == first })
-      and saved_state.Database<Ledger>.change<()> returned _
+      and saved_state.Database<Ledger>.change<Skipped> returned _
   }
 
-  database.change(rules.no_caller(), (state, _) => state.start_at(first)) catch CannotSkip(reason) {
+  skipped = database.change(
+    rules.no_caller(),
+    (state, _) => state.start_at(first),
+  ) catch CannotSkip(reason) {
     fail match reason {
       :not_begun => no_ledger()
       :already_passed(next_number) =>
@@ -127,7 +130,12 @@ fn start_at(first: Number) {
   }
 
   database.close()
-  Console.line("the next block starts at {first}")
+  if skipped.has_ranges {
+    Console.print("no new block starts below {first}")
+    for kept in skipped.shortened { Console.print(trench_line(kept)) }
+  } else {
+    Console.print("the next block starts at {first}")
+  }
 }
 
 fn set_aside(trench: Trench, range: Range) {

@@ -590,6 +590,38 @@ test "101 trenches take two pages, and the main sequence steps over them all" {
   })
 }
 
+test "on a ledger with ranges, start-at prints each one that lost numbers" {
+  with_empty_disk(() => {
+    for action in ["begin 1", "trench T2 200-299", "trench T3 300-399", "trench T1 100-199"] {
+      _ = output_of(action)
+    }
+
+    expect output_of("start-at 100") == "no new block starts below 100\n"
+    expect output_of("start-at 250") == """
+      no new block starts below 250
+      trench T1 has 100-199, with 0 left
+      trench T2 has 200-299, with 50 left
+
+      """
+    power_loss()
+    expect output_of("trench T2 200-299") == "trench T2 has 200-299, with 50 left\n"
+    expect refusal_of("trench T0 1-99").contains("250")
+  })
+}
+
+test "whatever fails, start-at skips the main sequence and every range, or none of them" {
+  with_empty_disk(() => {
+    for action in ["begin 1", "trench T1 10-19", "trench T2 20-29"] { _ = output_of(action) }
+    interrupted = simulate(() => run_command("--ledger ledger start-at 25"))
+    power_loss()
+    start([])
+    connect("north", "north")
+    found = (send("north", "TRENCHES"), block_in(send("north", "REQUEST a 1")))
+    expect found == ("OK 2 end\nT1 10-19 0\nT2 20-29 5", "30-30")
+      or (found == ("OK 2 end\nT1 10-19 10\nT2 20-29 10", "1-1") and interrupted.stdout == "")
+  })
+}
+
 test "a trench can be given its own range again, even after the main sequence has passed it" {
   with_server(() => {
     while_stopped(() => { _ = output_of("trench T1 1-9") })

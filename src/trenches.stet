@@ -12,6 +12,16 @@ pub data TrenchRange {
 // How many numbers it can still offer.
 pub fn TrenchRange.left(self) -> Int { @range.last + 1 - @next_number }
 
+// Returns this range once it has given up every number that it has left below `first`.
+pub fn TrenchRange.skipped_to(self, first: Number) -> TrenchRange {
+  claim result.trench == @trench and result.range == @range
+  claim every number in @range.first..=@range.last {
+    (number >= result.next_number) == (number >= @next_number and number >= first)
+  }
+
+  TrenchRange { ..self, next_number: first.clamp(@next_number, @range.last + 1) }
+}
+
 // A range's key is its last number, so one lookup finds the range that has a number or follows it.
 pub type Ranges = store.Table<Number, TrenchRange>
 
