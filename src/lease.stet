@@ -1,6 +1,6 @@
 // One block of numbers that has been offered to a tablet, and what has become of it.
 import server/store
-import ./numbers { Range, includes }
+import ./numbers { Range, Trench, includes }
 import ./refusal { Refusal }
 
 pub type Standing = offered | acknowledged | returned
@@ -11,6 +11,7 @@ pub type Lease {
   // The numbers that the tablet has said it won't use. They're only a record, and never go out
   // again.
   pub readonly returned: List<Range> = [],
+  pub readonly trench: Trench? = none,  // This is none for a block from the main sequence.
 }
   // The returned ranges are inside the block and in order, and no two of them overlap or touch.
   claim every range in @returned { @block.first <= range.first and range.last <= @block.last }
@@ -18,7 +19,7 @@ pub type Lease {
 
 pub Lease is Equal, store.Row
 
-pub fn Lease.new(block: Range) -> Lease { Lease { block } }
+pub fn Lease.new(block: Range, trench: Trench? = none) -> Lease { Lease { block, trench } }
 
 pub fn Lease.standing(self) -> Standing {
   // It's `returned` exactly when every number has been, however many returns that took.
@@ -63,8 +64,11 @@ pub fn Lease.keeps_returns_of(self, earlier: Lease) -> Bool {
 
 // Whether this is `earlier` with just these numbers added to the ones that were returned.
 pub spec fn Lease.is_after_return(self, earlier: Lease, unused: Range) -> Bool {
-  @block == earlier.block and @is_acknowledged == earlier.is_acknowledged and every number: Int {
-    includes(@returned, number)
-      == (includes(earlier.returned, number) or unused.first <= number <= unused.last)
-  }
+  @block == earlier.block
+    and @trench == earlier.trench
+    and @is_acknowledged == earlier.is_acknowledged
+    and every number: Int {
+      includes(@returned, number)
+        == (includes(earlier.returned, number) or unused.first <= number <= unused.last)
+    }
 }

@@ -5,7 +5,7 @@ import server/store
 import ./lease { Lease }
 import ./numbers { BlockSize, Key, Number, Range, Tablet, Trench, max_number }
 import ./refusal { Refusal }
-import ./trenches { Ranges, TrenchRange, are_apart, fits_outside, is_outside }
+import ./trenches { Ranges, TrenchRange, are_apart, fits_outside, is_known, is_outside }
 
 // This keeps a tablet that asks in a loop from using up everyone's numbers and memory.
 const max_leases_per_tablet = 10_000
@@ -45,21 +45,20 @@ pub Ledger is saved_state.Stored {
     proved require stays_started
 
     blocks_are_fresh = after.leases.all_changes(before.leases, (_, was, now) => match (was, now) {
-      (none, some(added)) => before.next_number <= added.block.first
-        and added.block.last < after.next_number
-        and trenches.overlapping(after.ranges, added.block) is none
+      (none, some(added)) => after.has_used_up(added, before)
       else => true
     })
 
     tx.guard_rule("a new lease has only numbers that this change used up", blocks_are_fresh)
 
     leases_last = tx.keeps_rule(
-      "a lease keeps its tablet, its key, its block and its acknowledgment",
+      "a lease keeps its tablet, its key, its block, its trench and its acknowledgment",
       after.leases.all_changes(before.leases, (_, was, now) => match (was, now) {
         (none, _) => true
         (some(_), none) => false
-        (some(earlier), some(later)) =>
-          later.block == earlier.block and (later.is_acknowledged or not earlier.is_acknowledged)
+        (some(earlier), some(later)) => later.block == earlier.block
+          and later.trench == earlier.trench
+          and (later.is_acknowledged or not earlier.is_acknowledged)
       }),
     )
     proved require leases_last
@@ -99,20 +98,47 @@ pub Ledger is saved_state.Stored {
   }
 }
 
-// **No number is in two leases,** and no number in a lease is still waiting to be offered. A new
-// ledger is like that, and `rules` has every change keep it so.
+// Whether the lease's numbers were left `before` and aren't now: in one of its trench's ranges, or
+// if it has no trench, in the main sequence.
+fn Ledger.has_used_up(self, added: Lease, before: Ledger) -> Bool {
+  block = added.block
+  if trenches.overlapping(@ranges, block) is some(later) {
+    before.ranges.get(later.range.last) is some(earlier)
+      and added.trench == some(later.trench)
+      and earlier.next_number <= block.first
+      and block.last < later.next_number
+  } else {
+    added.trench is none and before.next_number <= block.first and block.last < @next_number
+  }
+}
+
+// **No number is in two leases,** no two ranges overlap, and every lease has numbers from the right
+// place. A new ledger is like that, and `rules` has every change keep it so.
 spec fn Ledger.is_sound(self) -> Bool {
   are_apart(@ranges)
     and (every id: LeaseId {
-      if @leases.row(id) is some(held) {
-        held.block.last < @next_number and is_outside(@ranges, held.block.first, held.block.last)
-      }
+      if @leases.row(id) is some(held) { @accounts_for(held) }
     })
     and (every one: LeaseId, other: LeaseId {
       if one != other and @leases.row(one) is some(a) and @leases.row(other) is some(b) {
         a.block.last < b.block.first or b.block.last < a.block.first
       }
     })
+}
+
+// **A trench's numbers are only in leases for that trench, and those leases have no others.** And
+// no number in a lease is still waiting to be offered.
+spec fn Ledger.accounts_for(self, held: Lease) -> Bool {
+  if held.trench is some(trench) {
+    any key: Number {
+      @ranges.row(key) is some(kept)
+        and kept.trench == trench
+        and kept.range.first <= held.block.first
+        and held.block.last < kept.next_number
+    }
+  } else {
+    held.block.last < @next_number and is_outside(@ranges, held.block.first, held.block.last)
+  }
 }
 
 // **No new lease has a number that `start-at` skipped.** If nothing was left below some number
@@ -256,22 +282,35 @@ pub fn Ledger.lease(self, tablet: Tablet, key: Key) -> Lease? {
   @leases.get((tablet, key))
 }
 
-// Leases the next `count` numbers, or returns the lease that this request already has.
-pub fn Ledger.request(edit self, tablet: Tablet, key: Key, count: BlockSize) -> Lease {
+// Leases the next `count` numbers of the trench, or of the main sequence if there's none. A repeat
+// returns the lease that this request already has.
+pub fn Ledger.request(
+  edit self,
+  tablet: Tablet,
+  key: Key,
+  count: BlockSize,
+  trench: Trench? = none,
+) -> Lease {
   // **A repeat** gets its lease as it stands, and uses up nothing.
   claim if (old @leases).row((tablet, key)) is some(original) {
     identical(self, old self)
-      and succeeds == (original.block.last - original.block.first + 1 == count)
+      and succeeds
+        == (original.block.last - original.block.first + 1 == count and original.trench == trench)
   }
 
   // A new request gets `count` numbers, unless they or the tablet's quota have run out.
   claim if (old @leases).row((tablet, key)) is none and are_apart(old @ranges) {
-    succeeds == ((old self).has_room(count) and (old @leases).count_under(tablet) < 10_000)
+    succeeds == ((old self).has_room(count, trench) and (old @leases).count_under(tablet) < 10_000)
       and if succeeds {
         result.block.last - result.block.first + 1 == count
           and not result.is_acknowledged
           and result.returned.is_empty()
-          and @took_next_block(old self, result.block)
+          and result.trench == trench
+          and if trench is some(name) {
+            @took_from_trench(old self, name, result.block)
+          } else {
+            @took_from_sequence(old self, result.block)
+          }
       }
   }
 
@@ -279,6 +318,8 @@ pub fn Ledger.request(edit self, tablet: Tablet, key: Key, count: BlockSize) -> 
   claim if fails {
     if (old @leases).row((tablet, key)) is not none {
       fails Refusal.key_reused
+    } else if trench is some(name) and not is_known(old @ranges, name) {
+      fails Refusal.no_trench
     } else if (old @leases).count_under(tablet) >= 10_000 {
       fails Refusal.over_quota
     } else {
@@ -293,12 +334,19 @@ pub fn Ledger.request(edit self, tablet: Tablet, key: Key, count: BlockSize) -> 
   }
 
   if @leases.get((tablet, key)) is some(original) {
-    if original.block.size() != count { fail Refusal.key_reused }
+    if original.block.size() != count or original.trench != trench { fail Refusal.key_reused }
     return original
   }
 
+  if trench is some(name) and not trenches.has_trench(@ranges, name) { fail Refusal.no_trench }
   if @leases.count_under(tablet) >= max_leases_per_tablet { fail Refusal.over_quota }
-  offered = Lease(@take_from_sequence(count))
+  block = if trench is some(name) {
+    @take_from_trench(name, count)
+  } else {
+    @take_from_sequence(count)
+  }
+
+  offered = Lease(block, trench)
   @leases.insert((tablet, key), offered)
   offered
 }
@@ -309,14 +357,46 @@ fn Ledger.take_from_sequence(edit self, count: BlockSize) -> Range {
   block
 }
 
-// Whether a block of `count` numbers fits anywhere.
-spec fn Ledger.has_room(self, count: Int) -> Bool {
-  any first in @next_number..1_000_000_000 { fits_outside(@ranges, first, count) }
+fn Ledger.take_from_trench(edit self, trench: Trench, count: BlockSize) -> Range {
+  source = trenches.lowest_with_room(@ranges, trench, count) else fail Refusal.exhausted
+  block = Range { first: source.next_number, last: source.next_number + count - 1 }
+  @ranges.put(source.range.last, TrenchRange { ..source, next_number: block.last + 1 })
+  block
 }
 
-// Whether `block` was the lowest of its size that would fit `before`, and the ledger has moved on
-// to just after it.
-spec fn Ledger.took_next_block(self, before: Ledger, block: Range) -> Bool {
+// Whether a block of `count` numbers fits anywhere in the trench's ranges, or in the main sequence.
+spec fn Ledger.has_room(self, count: Int, trench: Trench?) -> Bool {
+  if trench is some(name) {
+    any key: Number {
+      @ranges.row(key) is some(kept) and kept.can_offer(name, count)
+    }
+  } else {
+    any first in @next_number..1_000_000_000 { fits_outside(@ranges, first, count) }
+  }
+}
+
+// Whether `block` was next in the lowest of the trench's ranges that had room `before`, that range
+// has moved on to just after it, and neither another range nor the main sequence has moved.
+spec fn Ledger.took_from_trench(self, before: Ledger, trench: Trench, block: Range) -> Bool {
+  count = block.last - block.first + 1
+  @next_number == before.next_number and any key: Number {
+    before.ranges.row(key) is some(earlier)
+      and @ranges.row(key) is some(later)
+      and earlier.can_offer(trench, count)
+      and earlier.next_number == block.first
+      and later.next_number == block.last + 1
+      and @ranges.differs_only_at(before.ranges, key)
+      and every lower: Number {
+        if lower < key and before.ranges.row(lower) is some(kept) {
+          not kept.can_offer(trench, count)
+        }
+      }
+  }
+}
+
+// Whether `block` was the lowest of its size that would fit `before`, the main sequence has moved
+// on to just after it, and no range has changed.
+spec fn Ledger.took_from_sequence(self, before: Ledger, block: Range) -> Bool {
   count = block.last - block.first + 1
   before.next_number <= block.first
     and fits_outside(before.ranges, block.first, count)
@@ -339,6 +419,7 @@ pub fn Ledger.acknowledge(edit self, tablet: Tablet, key: Key) -> Lease {
     (old @leases).row((tablet, key)) is some(held)
       and result.is_acknowledged
       and result.block == held.block
+      and result.trench == held.trench
       and result.returned == held.returned
   }
 

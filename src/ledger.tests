@@ -121,6 +121,31 @@ test "skipping to the main sequence's own next number gives up the ranges that i
   expect ledger.start_at(15).shortened.map(kept => kept.left()) == [0]
 }
 
+test "a trench's block comes from its lowest range with room, and never spans two" {
+  var ledger = with_ranges(1, [("T1", span(20, 29)), ("T1", span(10, 19)), ("T10", span(1, 9))])
+  expect ledger.request(north, "a", 11, "T1") fails :exhausted
+  expect ledger.request(north, "a", 6, "T1").block == span(10, 15)
+  expect ledger.request(north, "b", 5, "T1").block == span(20, 24)
+  expect ledger.request(south, "a", 4, "T1").block == span(16, 19)
+  expect ledger.request(south, "b", 5, "T1").block == span(25, 29)
+  expect ledger.request(south, "c", 1, "T1") fails :exhausted
+  expect ledger.request(north, "a", 6, "T1").block == span(10, 15)
+  expect ledger.next_number == 1
+}
+
+test "a tablet has one quota, and its refusals come in order" {
+  var ledger = with_ranges(1, [("T1", span(1, 5_000))])
+  for i in 0..10_000 {
+    _ = ledger.request(north, "k{i}", 1, if i % 2 == 0 { "T1" } else { none })
+  }
+
+  expect ledger.request(north, "k0", 1, "T9") fails :key_reused
+  expect ledger.request(north, "more", 1, "T9") fails :no_trench
+  expect ledger.request(north, "more", 1, "T1") fails :over_quota
+  expect ledger.request(north, "more", 1) fails :over_quota
+  expect ledger.request(south, "more", 1, "T1") fails :exhausted
+}
+
 // ## The rules for every change
 // These tests break each rule on purpose, which no command does.
 
@@ -180,6 +205,32 @@ test "a lease from the main sequence can't have a trench's number" {
   expect can_add(90, 99, next_number: 300) and can_add(200, 209, next_number: 300)
   expect not can_add(91, 100, next_number: 300)
   expect not can_add(199, 209, next_number: 300)
+}
+
+// Returns whether south could get this lease, in a change that moves T1's range to `next_number`.
+fn can_add_for(trench: Trench?, block: Range, next_number: Int) -> Bool {
+  is_allowed(ledger => {
+    ledger.leases.put((south, "a"), Lease(block, trench))
+    ledger.put_range("T1", span(100, 199), next_number)
+    ledger.next_number = 300
+  })
+}
+
+test "a trench's lease can have only numbers that its own range had left, and no longer has" {
+  expect can_add_for("T1", span(110, 119), next_number: 120)
+  expect not can_add_for("T1", span(109, 119), next_number: 120)
+  expect not can_add_for("T1", span(110, 120), next_number: 120)
+  expect not can_add_for("T1", span(190, 200), next_number: 200)
+  expect not can_add_for("T1", span(11, 20), next_number: 110)
+  expect not can_add_for("T2", span(110, 119), next_number: 120)
+  expect not can_add_for(none, span(110, 119), next_number: 120)
+}
+
+test "a lease can't be moved to a trench" {
+  var moved = Lease(span(1, 10), "T1")
+  moved.acknowledge()
+  for range in already_returned { moved.return_numbers(range) }
+  expect not is_allowed(ledger => ledger.leases.put((north, "a"), moved))
 }
 
 fn can_put_range(trench: Trench, range: Range, next_number: Int) -> Bool {

@@ -562,17 +562,81 @@ fn set_three_ranges_aside() {
   })
 }
 
+fn lease_from_trenches() {
+  expect send("north", "REQUEST a 60 T1") == "OK a 100-159 offered none T1"
+  expect send("south", "REQUEST a 30 T1") == "OK a 160-189 offered none T1"
+  expect send("south", "REQUEST b 11 T1") == "ERR exhausted"
+  expect send("south", "REQUEST b 5 t1") == "ERR no_trench"
+  expect send("south", "REQUEST b 5 a/b") == "ERR bad_argument"
+  expect send("south", "REQUEST b 5 T2") == "OK b 200-204 offered none T2"
+  expect run_command("--ledger ledger trench T3 300-399").exit_code == 3
+}
+
+fn return_and_repeat() {
+  for line in ["RETURN a 150-159", "REQUEST a 60 T1"] {
+    expect send("north", line) == "OK a 100-159 offered 150-159 T1"
+  }
+
+  for arguments in ["a 60 T2", "a 60 T9", "a 60", "old 50 T1"] {
+    expect send("north", "REQUEST {arguments}") == "ERR key_reused"
+  }
+
+  expect send("north", "LIST") == "OK 2 end\na 100-159 offered 150-159 T1\nold 1-50 offered none"
+  expect send("south", "RETURN a 100-100") == "ERR outside_block"
+  expect send("south", "REQUEST c 11 T1") == "ERR exhausted"
+}
+
 fn step_over_the_ranges() {
   expect send("north", "REQUEST m1 40") == "OK m1 51-90 offered none"
   expect send("north", "REQUEST m2 10") == "OK m2 300-309 offered none"
   expect send("north", "REQUEST m3 90") == "OK m3 310-399 offered none"
   expect send("north", "REQUEST m4 1") == "OK m4 500-500 offered none"
+  expect send("north", "REQUEST d 5 T2") == "OK d 205-209 offered none T2"
+}
+
+fn give_a_trench_more_after_a_kill() {
+  kill()
+  _ = refusal_of("trench T5 91-99")
+  expect output_of("trench T1 100-199") == "trench T1 has 100-199, with 10 left\n"
+  _ = output_of("trench T1 1100-1199")
+  start([])
+  reconnect()
+  expect send("south", "REQUEST c 11 T1") == "OK c 1100-1110 offered none T1"
+  expect send("south", "REQUEST e 4 T1") == "OK e 190-193 offered none T1"
+  expect send("south", "TRENCHES")
+    == "OK 4 end\nT1 100-199 6\nT2 200-299 90\nT4 400-499 100\nT1 1100-1199 89"
+  expect send("south", "TRENCHES 200") == "OK 2 end\nT4 400-499 100\nT1 1100-1199 89"
+  expect send("south", "TRENCHES 0") == "ERR bad_argument"
+}
+
+fn skip_every_trench_ahead() {
+  while_stopped(() => {
+    _ = refusal_of("start-at 500")
+    expect output_of("start-at 1150") == """
+      no new block starts below 1150
+      trench T1 has 100-199, with 0 left
+      trench T2 has 200-299, with 0 left
+      trench T4 has 400-499, with 0 left
+      trench T1 has 1100-1199, with 50 left
+
+      """
+    expect output_of("start-at 1150") == "no new block starts below 1150\n"
+  })
+
+  expect send("north", "REQUEST f 1 T2") == "ERR exhausted"
+  expect send("north", "REQUEST f 1 T1") == "OK f 1150-1150 offered none T1"
+  expect send("north", "REQUEST g 1") == "OK g 1200-1200 offered none"
+  expect send("north", "REQUEST d 5 T2") == "OK d 205-209 offered none T2"
 }
 
 test "a dig is numbered by trench" {
   with_server(() => {
     set_three_ranges_aside()
+    lease_from_trenches()
+    return_and_repeat()
     step_over_the_ranges()
+    give_a_trench_more_after_a_kill()
+    skip_every_trench_ahead()
   })
 }
 

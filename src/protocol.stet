@@ -1,11 +1,11 @@
 // The text of commands and replies. README.md describes them.
 import ./lease { Lease }
 import ./ledger { Page, RangePage }
-import ./numbers { BlockSize, Key, Number, Range, Tablet }
+import ./numbers { BlockSize, Key, Number, Range, Tablet, Trench }
 import ./refusal { Refusal }
 
 pub type Command =
-  | request(key: Key, count: BlockSize)
+  | request(key: Key, count: BlockSize, trench: Trench?)
   | acknowledge(key: Key)
   | return_numbers(key: Key, unused: Range)
   | list(after: Key?)
@@ -22,7 +22,9 @@ pub fn parse_hello(line: [u8]) -> Text? {
 pub fn parse(line: [u8]) -> Command {
   text = line.utf8() else fail Refusal.bad_command
   match text.words().list() {
-    ["REQUEST", key, count] => :request(parse_key(key), parse_count(count))
+    ["REQUEST", key, count] => :request(parse_key(key), parse_count(count), none)
+    ["REQUEST", key, count, trench] =>
+      :request(parse_key(key), parse_count(count), parse_trench(trench))
     ["ACK", key] => :acknowledge(parse_key(key))
     ["RETURN", key, unused] => :return_numbers(parse_key(key), parse_range(unused))
     ["LIST"] => :list(none)
@@ -34,6 +36,8 @@ pub fn parse(line: [u8]) -> Command {
 }
 
 fn parse_key(word: Str) -> Key { Key.of(word) else fail Refusal.bad_argument }
+
+fn parse_trench(word: Str) -> Trench { Trench.of(word) else fail Refusal.bad_argument }
 
 fn parse_count(word: Str) -> BlockSize {
   BlockSize.of(parse_digits(word)) else fail Refusal.bad_argument
@@ -85,7 +89,9 @@ fn lease_text(key: Key, lease: Lease) -> Text {
     lease.returned.map(range_text).join(",")
   }
 
-  "{key} {range_text(lease.block)} {lease.standing().name} {returned}"
+  var text = "{key} {range_text(lease.block)} {lease.standing().name} {returned}"
+  if lease.trench is some(trench) { text.add(" {trench}") }
+  text
 }
 
 pub fn range_text(range: Range) -> Text { "{range.first}-{range.last}" }

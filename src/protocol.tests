@@ -1,6 +1,12 @@
 test "a request has a key and a count" {
-  expect parse("REQUEST Trench-7_a.1 1") == :request("Trench-7_a.1", 1)
-  expect parse(" REQUEST  {"k".repeat(64)}\t1000 ") == :request("k".repeat(64), 1000)
+  expect parse("REQUEST Trench-7_a.1 1") == :request("Trench-7_a.1", 1, none)
+  expect parse(" REQUEST  {"k".repeat(64)}\t1000 ") == :request("k".repeat(64), 1000, none)
+}
+
+test "a request can name a trench, by the rules for a key" {
+  name = Trench(each("T3", "5", "t".repeat(64)[..]))
+  expect parse("REQUEST a 5 {name}") == :request("a", 5, name)
+  expect parse("REQUEST a 5 {each("é", "a/b", "t".repeat(65)[..])}") fails :bad_argument
 }
 
 test "a key or a count that's malformed or out of range is refused" {
@@ -26,7 +32,7 @@ test "the trenches' ranges can be listed from a context number" {
 
 test "anything else isn't a command" {
   expect parse(
-    each("", "request a 5", "REQUEST a", "REQUEST a 5 5", "ACK", "RETURN a", "LIST a b")
+    each("", "request a 5", "REQUEST a", "REQUEST a 5 5 5", "ACK", "RETURN a", "LIST a b")
   ) fails :bad_command
   expect parse([0xff]) fails :bad_command
 }

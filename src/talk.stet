@@ -20,14 +20,15 @@ pub const max_token_size = max_line_size - "HELLO ".size
 // A page of leases with every other number returned is 1 MB of text, and takes this much to build.
 const max_page_memory = 3 << 20
 
-// With no more returned ranges than this, a page is about 30 KB, and fits in a connection's share.
+// With no more returned ranges than this, a page is at most 36 KB, and fits in a connection's
+// share.
 const max_ranges_on_small_page = 1_000
 
 pub const options: listener.Options = listener.Options {
   request_read_timeout: 30s,
   shutdown_timeout: 4s,
   files_per_connection: 0,
-  memory_per_connection: 96 << 10,  // enough to build a small page, and hold it for a slow reader
+  memory_per_connection: 108 << 10,  // enough to build a small page, and hold it for a slow reader
 }
 
 pub fn handle_connection(edit connection: listener.Connection, tokens: config.Tokens) {
@@ -93,8 +94,8 @@ fn answer_commands(edit connection: listener.Connection, tablet: Tablet) {
 // Returns the reply.
 fn run(edit connection: listener.Connection, tablet: Tablet, command: Command) -> Text {
   // The ledger is asked just what the command says, and in this tablet's name.
-  claim before Ledger.request(_, caller, key, count) {
-    caller == tablet and command == :request(key, count)
+  claim before Ledger.request(_, caller, key, count, trench) {
+    caller == tablet and command == :request(key, count, trench)
   }
 
   claim before Ledger.acknowledge(_, caller, key) {
@@ -131,7 +132,7 @@ fn run(edit connection: listener.Connection, tablet: Tablet, command: Command) -
   // The reply is the ledger's own answer to that.
   claim if succeeds {
     match command {
-      :request(key, _) => any Ledger.request(_, _, _, _) returned held {
+      :request(key, _, _) => any Ledger.request(_, _, _, _, _) returned held {
         result == protocol.lease_reply(key, held)
       }
       :acknowledge(key) => any Ledger.acknowledge(_, _, _) returned held {
@@ -149,7 +150,7 @@ fn run(edit connection: listener.Connection, tablet: Tablet, command: Command) -
 
   // **A tablet hears only of a lease that the store has saved,** either just now or earlier.
   claim if succeeds
-      and command is (:request(key, _) | :acknowledge(key) | :return_numbers(key, _)) {
+      and command is (:request(key, _, _) | :acknowledge(key) | :return_numbers(key, _)) {
     (any saved_state.Database<Ledger>.change<Lease>(_, _) returned saved {
       result == protocol.lease_reply(key, saved)
     })
@@ -159,7 +160,8 @@ fn run(edit connection: listener.Connection, tablet: Tablet, command: Command) -
   }
 
   match command {
-    :request(key, count) => change_lease(tablet, key, state => state.request(tablet, key, count))
+    :request(key, count, trench) =>
+      change_lease(tablet, key, state => state.request(tablet, key, count, trench))
     :acknowledge(key) => change_lease(tablet, key, state => state.acknowledge(tablet, key))
     :return_numbers(key, unused) =>
       change_lease(tablet, key, state => state.return_numbers(tablet, key, unused))

@@ -23,7 +23,13 @@ pub fn TrenchRange.skipped_to(self, first: Number) -> TrenchRange {
 }
 
 // A range's key is its last number, so one lookup finds the range that has a number or follows it.
-pub type Ranges = store.Table<Number, TrenchRange>
+pub type Ranges = store.Table<Number, TrenchRange, store.InMemory, RangeIndexes>
+
+pub data RangeIndexes { trench: store.Index<Trench> }
+
+pub RangeIndexes is store.Indexes<Number, TrenchRange> {
+  fn add_keys(edit self, _last: Number, kept: TrenchRange) { @trench.add(kept.trench) }
+}
 
 // Whether each range is kept under its last number, and no two overlap.
 pub spec fn are_apart(ranges: Ranges) -> Bool {
@@ -56,6 +62,39 @@ pub fn overlapping(ranges: Ranges, wanted: Range) -> TrenchRange? {
 
   [(_, nearest)] = ranges.all().from(wanted.first).limit(1).to_list() else return none
   if nearest.range.overlaps(wanted) { nearest } else { none }
+}
+
+pub fn has_trench(ranges: Ranges, trench: Trench) -> Bool {
+  claim result == is_known(ranges, trench)
+
+  ranges.count_by(by => by.trench, trench) > 0
+}
+
+pub spec fn is_known(ranges: Ranges, trench: Trench) -> Bool {
+  any key: Number { ranges.row(key) is some(kept) and kept.trench == trench }
+}
+
+// Returns the lowest of the trench's ranges that has `count` numbers left.
+pub fn lowest_with_room(ranges: Ranges, trench: Trench, count: BlockSize) -> TrenchRange? {
+  claim if result is some(found) { found.can_offer(trench, count) }
+  claim if are_apart(ranges) and result is some(found) { ranges.row(found.range.last) == result }
+  claim if are_apart(ranges) {
+    every key: Number {
+      if ranges.row(key) is some(kept) and kept.can_offer(trench, count) {
+        result is some(found) and found.range.last <= key
+      }
+    }
+  }
+
+  for row in ranges.all_with_key(by => by.trench, trench) {
+    if row.value().left() >= count { return row.value() }
+  }
+
+  none
+}
+
+pub spec fn TrenchRange.can_offer(self, trench: Trench, count: Int) -> Bool {
+  @trench == trench and @next_number + count - 1 <= @range.last
 }
 
 // Returns the lowest block of `count` numbers, from `start` on, that's outside every range.
