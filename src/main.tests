@@ -738,6 +738,49 @@ test "whatever fails, a range that was reported is kept" {
   })
 }
 
+// The last version without trenches wrote this: `begin 999999989`, and north's `REQUEST old 1`.
+const ledger_before_trenches = embed "../test/before-trenches/"
+
+test "a ledger from before trenches opens with none, and can be given the last numbers" {
+  with_empty_disk(() => {
+    for (name, bytes) in ledger_before_trenches { write_file("ledger/{name}", bytes) }
+    start([])
+    for tablet in tablet_names { connect(tablet, tablet) }
+    expect send("north", "TRENCHES") == "OK 0 end"
+    while_stopped(() => { _ = output_of("trench top 999999995-999999999") })
+    expect send("north", "REQUEST old 1") == "OK old 999999989-999999989 offered none"
+    expect send("north", "REQUEST a 6") == "ERR exhausted"
+    expect send("north", "REQUEST a 5") == "OK a 999999990-999999994 offered none"
+    expect send("north", "REQUEST b 1") == "ERR exhausted"
+    expect send("north", "REQUEST b 5 top") == "OK b 999999995-999999999 offered none top"
+  })
+}
+
+test "a restored copy carries on as README.md says, and issues none of the forgotten numbers" {
+  with_server(() => {
+    send_sigterm()
+    _ = output_of("trench T1 100-199")
+    old_copy = ["state.0", "state.1", "state.end"].map(name => (name, contents("ledger/{name}")))
+    _ = output_of("trench T2 200-299")
+    start([])
+    reconnect()
+    expect send("north", "REQUEST a 20 T1") == "OK a 100-119 offered none T1"
+    expect send("north", "REQUEST b 20 T2") == "OK b 200-219 offered none T2"
+
+    while_stopped(() => {
+      for (name, bytes) in old_copy { write_file("ledger/{name}", bytes) }
+      for action in ["trench T2 200-299", "start-at 1000", "trench T1 1100-1199"] {
+        _ = output_of(action)
+      }
+    })
+
+    expect send("north", "LIST") == "OK 0 end"
+    expect send("south", "REQUEST a 20 T1") == "OK a 1100-1119 offered none T1"
+    expect send("south", "REQUEST b 20 T2") == "ERR exhausted"
+    expect send("south", "REQUEST b 20") == "OK b 1000-1019 offered none"
+  })
+}
+
 // ## Connections
 
 test "a line that isn't a command ends the connection, and the lines after it aren't run" {
@@ -862,6 +905,31 @@ test "a retry that overtakes its request gets the same block" {
   })
 }
 
+test "requests that arrive together share out a trench's ranges, and leave the main sequence's" {
+  with_server(() => {
+    while_stopped(() => {
+      for range in ["1-3", "6-7"] { _ = output_of("trench T1 {range}") }
+    })
+
+    replies = race("north", ["REQUEST a 2 T1", "REQUEST b 2 T1", "REQUEST c 2 T1", "REQUEST d 2"])
+    expect replies[3] == "OK d 4-5 offered none"
+    expect replies.count(reply => reply == "ERR exhausted") == 1
+    granted = replies[..3].filter(reply => reply.starts_with("OK"))
+    expect granted.map(reply => block_in(reply)).sorted() == ["1-2", "6-7"]
+  })
+}
+
+test "of requests that arrive together with one key and different trenches, just one counts" {
+  with_server(() => {
+    while_stopped(() => { _ = output_of("trench T1 1-9") })
+    replies = race("north", ["REQUEST a 5 T1", "REQUEST a 5"])
+    expect (replies, send("north", "TRENCHES")) is ((
+      ["OK a 1-5 offered none T1", "ERR key_reused"],
+      "OK 1 end\nT1 1-9 4",
+    ) | (["ERR key_reused", "OK a 10-14 offered none"], "OK 1 end\nT1 1-9 9"))
+  })
+}
+
 test "an acknowledgment and returns that arrive together all count" {
   with_server(() => {
     expect send("north", "REQUEST a 9") == "OK a 1-9 offered none"
@@ -898,6 +966,21 @@ test "whatever fails, a block that a tablet has heard of stays with that tablet"
     was_dropped = other_block == "1-5" and own_block == "6-10"
     expect was_saved or (was_dropped and not was_heard)
     expect block_in(send("south", "REQUEST b 5")) == other_block
+  })
+}
+
+test "whatever fails, a trench's block that was heard of, or counted as gone, is kept" {
+  with_server(() => {
+    while_stopped(() => { _ = output_of("trench T1 100-199") })
+    (reply, listed) = simulate(
+      () => tasks.all(() => send("north", "REQUEST a 5 T1"), () => send("south", "TRENCHES"))
+    )
+    was_heard = reply.contains("a 100-104") or listed.contains("T1 100-199 95")
+
+    cut_power_and_restart()
+    blocks = ["south", "north"].map(tablet => block_in(send(tablet, "REQUEST a 5 T1")))
+    expect blocks == ["105-109", "100-104"] or (blocks == ["100-104", "105-109"] and not was_heard)
+    expect send("south", "TRENCHES") == "OK 1 end\nT1 100-199 90"
   })
 }
 
