@@ -1202,21 +1202,58 @@ type Step =
 
 type Steps = List<Step> where it.size <= 24
 
-// The model has a tag for each number that was ever offered, and number n is at index n - 1.
-data Tag { owner: Caller, key: Label, is_acknowledged: Bool = false, is_returned: Bool = false }
-type Model { tags: List<Tag> = [] }
+type Pit = t1 | t2
+type Spot = Int where 1 <= it <= 24
+
+data Plot { pit: Pit, first: Spot, count: Count }
+
+type DigStep =
+  | usual(Step)
+  | request_in(Caller, Label, Count, Pit)
+  | set_aside(Plot)
+  | start_at(Spot)
+
+type DigSteps = List<DigStep> where it.size <= 24
+type Plots = List<Plot> where it.size <= 5
+
+fn numbers_from(first: Int, count: Int) -> List<Int> { List.filled_by(count, i => first + i) }
+
+fn Plot.numbers(self) -> List<Int> { numbers_from(@first, @count) }
+
+fn Plot.ends(self) -> Text { "{@first}-{@first + @count - 1}" }
+
+data Tag {
+  owner: Caller,
+  key: Label,
+  pit: Pit?,
+  is_acknowledged: Bool = false,
+  is_returned: Bool = false,
+}
+
+type Model {
+  tags: Map<Int, Tag> = Map(),  // one for each number that was ever offered
+  plots: List<Plot> = [],       // in numerical order
+  next: Int = 1,                // the main sequence's
+  floor: Int = 1,               // what start-at last gave
+}
+
+fn Model.tag(self, n: Int) -> Tag { @tags.get(n) else panic("that number wasn't offered") }
 
 fn Model.numbers_of(self, owner: Caller, key: Label) -> List<Int> {
-  List
-    .filled_by(@tags.size, i => i + 1)
-    .filter(n => @tags[n - 1].owner == owner and @tags[n - 1].key == key)
+  @tags.keys().filter(n => @tag(n).owner == owner and @tag(n).key == key)
+}
+
+fn Model.is_set_aside(self, n: Int) -> Bool { @plots.any(plot => plot.numbers().has(n)) }
+
+fn Model.left_in(self, plot: Plot) -> List<Int> {
+  plot.numbers().filter(n => n >= @floor and not @tags.has(n))
 }
 
 fn Model.describe(self, owner: Caller, key: Label) -> Text {
   held = @numbers_of(owner, key)
-  returned = held.filter(n => @tags[n - 1].is_returned)
+  returned = held.filter(n => @tag(n).is_returned)
   var standing = "offered", runs = ""
-  if @tags[held[0] - 1].is_acknowledged { standing = "acknowledged" }
+  if @tag(held[0]).is_acknowledged { standing = "acknowledged" }
   if returned == held { standing = "returned" }
   for n in returned {
     if not returned.has(n - 1) {
@@ -1227,19 +1264,32 @@ fn Model.describe(self, owner: Caller, key: Label) -> Text {
   }
 
   if runs == "" { runs = "none" }
-  "{key.name} {held[0]}-{held[held.size - 1]} {standing} {runs}"
+  fifth_word = if @tag(held[0]).pit is some(pit) { " {pit.name}" } else { "" }
+  "{key.name} {held[0]}-{held[held.size - 1]} {standing} {runs}{fifth_word}"
 }
 
-fn Model.request(edit self, owner: Caller, key: Label, count: Count) -> Text {
-  if @numbers_of(owner, key).is_empty() { @tags.grow_by(count, Tag { owner, key }) }
-  if @numbers_of(owner, key).size != count { return "ERR key_reused" }
+fn Model.request(edit self, owner: Caller, key: Label, count: Count, pit: Pit?) -> Text {
+  held = @numbers_of(owner, key)
+  if not held.is_empty() {
+    if held.size != count or @tag(held[0]).pit != pit { return "ERR key_reused" }
+  } else if pit is not none {
+    own = @plots.filter(plot => some(plot.pit) == pit)
+    if own.is_empty() { return "ERR no_trench" }
+    source = own.first_where(plot => @left_in(plot).size >= count) else return "ERR exhausted"
+    for n in @left_in(source).first_items(count) { @tags[n] = Tag { owner, key, pit } }
+  } else {
+    while numbers_from(@next, count).any(n => @is_set_aside(n)) { @next += 1 }
+    for n in numbers_from(@next, count) { @tags[n] = Tag { owner, key, pit } }
+    @next += count
+  }
+
   "OK {@describe(owner, key)}"
 }
 
 fn Model.acknowledge(edit self, owner: Caller, key: Label) -> Text {
   held = @numbers_of(owner, key)
   if held.is_empty() { return "ERR no_lease" }
-  for n in held { @tags[n - 1].is_acknowledged = true }
+  for n in held { @tags[n] = Tag { ..@tag(n), is_acknowledged: true } }
   "OK {@describe(owner, key)}"
 }
 
@@ -1247,7 +1297,7 @@ fn Model.give_back(edit self, owner: Caller, key: Label, unused: [Int]) -> Text 
   held = @numbers_of(owner, key)
   if held.is_empty() { return "ERR no_lease" }
   if not unused.all(n => held.has(n)) { return "ERR outside_block" }
-  for n in unused { @tags[n - 1].is_returned = true }
+  for n in unused { @tags[n] = Tag { ..@tag(n), is_returned: true } }
   "OK {@describe(owner, key)}"
 }
 
@@ -1256,48 +1306,108 @@ fn Model.list(self, owner: Caller) -> Text {
   "OK {keys.size} end" + keys.map(key => "\n{@describe(owner, key)}").join("")
 }
 
+fn Model.trenches(self) -> Text {
+  lines = @plots.map(plot => "\n{plot.pit.name} {plot.ends()} {@left_in(plot).size}")
+  "OK {lines.size} end" + lines.join("")
+}
+
+fn Model.trench_line(self, plot: Plot) -> Text {
+  "trench {plot.pit.name} has {plot.ends()}, with {@left_in(plot).size} left\n"
+}
+
+// This and the next return what the command prints, or none if it's refused.
+fn Model.set_aside(edit self, plot: Plot) -> Text? {
+  if not @plots.has(plot) {
+    if plot.first < @next or plot.numbers().any(n => @is_set_aside(n)) { return none }
+    @plots.push(plot)
+    @plots.sort_by(each_plot => each_plot.first)
+  }
+
+  @trench_line(plot)
+}
+
+fn Model.start_at(edit self, first: Int) -> Text? {
+  if first < @next { return none }
+  losers = @plots.filter(plot => @left_in(plot).any(n => n < first))
+  @next = first
+  @floor = first
+  if @plots.is_empty() { return "the next block starts at {first}\n" }
+  "no new block starts below {first}\n" + losers.map(plot => @trench_line(plot)).join("")
+}
+
 data Exchange { caller: Caller, line: Text, reply: Text }
 
-// Takes the step, and returns its command and the right reply. A power cut has neither.
-fn Model.apply(edit self, step: Step) -> Exchange? {
+// Takes a tablet's step, and returns its command and the right reply. Other steps have neither.
+fn Model.apply(edit self, step: DigStep) -> Exchange? {
   match step {
-    :request(caller, key, count) => Exchange {
+    :usual(:request(caller, key, count)) => Exchange {
       caller,
       line: "REQUEST {key.name} {count}",
-      reply: @request(caller, key, count),
+      reply: @request(caller, key, count, none),
     }
-    :acknowledge(caller, key) => Exchange {
+    :request_in(caller, key, count, pit) => Exchange {
+      caller,
+      line: "REQUEST {key.name} {count} {pit.name}",
+      reply: @request(caller, key, count, pit),
+    }
+    :usual(:acknowledge(caller, key)) => Exchange {
       caller,
       line: "ACK {key.name}",
       reply: @acknowledge(caller, key),
     }
-    :give_back(caller, key, first, count) => Exchange {
+    :usual(:give_back(caller, key, first, count)) => Exchange {
       caller,
       line: "RETURN {key.name} {first}-{first + count - 1}",
-      reply: @give_back(caller, key, List.filled_by(count, i => first + i)),
+      reply: @give_back(caller, key, numbers_from(first, count)),
     }
-    :power_cut => none
+    :usual(:power_cut) | :set_aside(_) | :start_at(_) => none
   }
 }
 
+fn expect_output(action: Str, right: Text?) {
+  while_stopped(() => {
+    if right is some(output) { expect output_of(action) == output } else { _ = refusal_of(action) }
+  })
+}
+
+fn expect_same_lists(model: Model) {
+  for caller in Caller.all { expect send(caller.name, "LIST") == model.list(caller) }
+  expect send("north", "TRENCHES") == model.trenches()
+}
+
 // Takes the steps on the server and on a new model, which have to agree. Returns the model.
-fn play(steps: Steps) -> Model {
+fn play(steps: [DigStep]) -> Model {
   var model = Model {}
   for step in steps {
     if model.apply(step) is some(right) {
       expect send(right.caller.name, right.line) == right.reply
+    } else if step is :set_aside(plot) {
+      expect_output("trench {plot.pit.name} {plot.ends()}", model.set_aside(plot))
+    } else if step is :start_at(first) {
+      expect_output("start-at {first}", model.start_at(first))
     } else {
       cut_power_and_restart()
     }
 
-    for caller in Caller.all { expect send(caller.name, "LIST") == model.list(caller) }
+    expect_same_lists(model)
   }
 
   model
 }
 
+fn without_trenches(steps: Steps) -> List<DigStep> { steps.map(step => DigStep.usual(step)) }
+
+// Most of a dig's ranges are set aside before the digging starts.
+fn with_trenches(plots: Plots, steps: DigSteps) -> List<DigStep> {
+  plots.map(plot => DigStep.set_aside(plot)) + steps
+}
+
 test "the server agrees with a tag on every number" (steps: Steps) {
-  with_server(() => { _ = play(steps) })
+  with_server(() => { _ = play(without_trenches(steps)) })
+}
+
+test "with trenches, the server agrees with a tag on every number" (plots: Plots, steps: DigSteps) {
+  with_server(() => { _ = play(with_trenches(plots, steps)) })
 }
 
 type Trouble = full | full_since_restart | failing | stalled
@@ -1316,10 +1426,7 @@ fn stop_saving(trouble: Trouble) {
     == if trouble == :stalled { "" } else { "ERR try_again" }
 }
 
-test "while nothing can be saved, every command that changes nothing gets its usual answer" (
-  steps: Steps,
-  trouble: Trouble,
-) {
+fn expect_usual_answers(steps: [DigStep], trouble: Trouble) {
   with_server(() => {
     model = play(steps)
     stop_saving(trouble)
@@ -1330,6 +1437,21 @@ test "while nothing can be saved, every command that changes nothing gets its us
       }
     }
 
-    for caller in Caller.all { expect send(caller.name, "LIST") == model.list(caller) }
+    expect_same_lists(model)
   })
+}
+
+test "while nothing can be saved, every command that changes nothing gets its usual answer" (
+  steps: Steps,
+  trouble: Trouble,
+) {
+  expect_usual_answers(without_trenches(steps), trouble)
+}
+
+test "while nothing can be saved, so do TRENCHES and a trench's repeats and refusals" (
+  plots: Plots,
+  steps: DigSteps,
+  trouble: Trouble,
+) {
+  expect_usual_answers(with_trenches(plots, steps), trouble)
 }
