@@ -212,7 +212,16 @@ pub fn Ledger.start_at(edit self, first: Number) -> Skipped {
 
   var shortened = List<TrenchRange>()
   keys = @ranges.keys_in(:all)
-  for key in keys {
+  for done, key in keys {
+    invariant every other: Number {
+      @ranges.row(other)
+        == if keys[..done].has(other) {
+          (old @ranges).row(other)?.skipped_to(first)
+        } else {
+          (old @ranges).row(other)
+        }
+    }
+
     earlier = @ranges.get(key) else panic("a range is never removed")
     later = earlier.skipped_to(first)
     if later != earlier {
@@ -583,7 +592,29 @@ pub fn Ledger.list_ranges(self, above: Number?) -> RangePage {
     none
   }
 
+  prove if are_apart(@ranges) {
+    every key: Number {
+      if @ranges.row(key) is some(kept) {
+        (kept.range.first > (above else 0)) == (key > (start else 0))
+      }
+    }
+  }
+
   rows = @ranges.all().after(start).limit(page_size + 1).to_list()
+  spec keys = rows.map(row => row.0)
+  prove every key in keys { key > (start else 0) and @ranges.row(key) is not none }
+  prove every j in 0..rows.size {
+    every i in 0..j { keys[i] < keys[j] }
+  }
+
+  prove every key: Number {
+    if @ranges.row(key) is not none and key > (start else 0) {
+      keys.has(key) or (rows.size == 101 and keys[100] < key)
+    }
+  }
+
+  prove if rows.size > 100 { @ranges.row(keys[100]) is not none and keys[99] < keys[100] }
+
   RangePage {
     ranges: rows.first_items(page_size).map(((_, kept)) => kept),
     has_more: rows.size > page_size,

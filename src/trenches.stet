@@ -54,7 +54,11 @@ pub spec fn is_outside(ranges: Ranges, first: Int, last: Int) -> Bool {
 pub fn overlapping(ranges: Ranges, wanted: Range) -> TrenchRange? {
   claim if are_apart(ranges) {
     if result is some(found) {
-      ranges.row(found.range.last) == result and found.range.overlaps(wanted)
+      ranges.row(found.range.last) == result
+        and found.range.overlaps(wanted)
+        and every key: Number {
+          if wanted.first <= key < found.range.last { ranges.row(key) is none }
+        }
     } else {
       is_outside(ranges, wanted.first, wanted.last)
     }
