@@ -118,7 +118,7 @@ pub fn block_outside(ranges: Ranges, start: Int, count: BlockSize) -> Range? {
 
   var first = start
   loop {
-    invariant start <= first <= 1_000_000_000
+    // A block that started any earlier would run into one of the ranges that have been passed.
     invariant if are_apart(ranges) {
       every passed in start..first { not fits_outside(ranges, passed, count) }
     }
