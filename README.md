@@ -30,8 +30,53 @@ It prints:
 - **If a tablet is faulty,** it can take every connection and keep the others out, since one tablet's connections have no limit of their own. It can also use up its quota of leases, and those numbers never go out again. To stop it, take it out of TABLETS and restart.
 - **For several sites,** give each its own ledger and server. A ledger numbers one site.
 - **If some numbers are already used on paper,** give `begin` a higher one, up to 999,999,999. It makes the folder if need be. If the folder has a ledger already, it exits with 2 and changes nothing.
-- **If you restore an old copy of the ledger,** the server can't know what it offered since. Before you serve, run `out/main --ledger ledger start-at N`, with a number well above any that a tablet could hold. It only skips ahead, and never goes back.
-- **If `serve` or `start-at` finds no ledger,** it exits with 2 and makes none, so a mistyped path can't start the numbers again. First check the path. If the ledger really is lost and you have no copy, run `begin` with a number well above any that a tablet could hold.
+- **If you restore an old copy of the ledger,** the server can't know what it offered since. Before you serve, run `out/main --ledger ledger start-at N`, with a number well above any that a tablet could hold. It only skips ahead, and never goes back. If the dig has trenches, see "After a restore" below.
+- **If `serve`, `start-at` or `trench` finds no ledger,** it exits with 2 and makes none, so a mistyped path can't start the numbers again. First check the path. If the ledger really is lost and you have no copy, run `begin` with a number well above any that a tablet could hold.
+
+## Numbering by trench
+To have a bag marked 312 come from trench 3, set a range aside for each trench. Stop the server first.
+
+    out/main --ledger ledger trench T1 100-199
+    out/main --ledger ledger trench T2 200-299
+    out/main --ledger ledger trench T3 300-399
+
+The last prints `trench T3 has 300-399, with 100 left`. Then serve again, and any tablet can ask for any trench:
+
+| A tablet sends | It gets |
+|-|-|
+| `REQUEST tue-1 20 T3` | `OK tue-1 300-319 offered none T3` |
+| `REQUEST tue-2 60` | `OK tue-2 400-459 offered none` |
+| `TRENCHES` | `OK 3 end`, `T1 100-199 100`, `T2 200-299 100` and `T3 300-399 80` |
+
+A request with no trench uses the **main sequence,** which steps over the ranges. Here its next number was 51, and 60 numbers didn't fit below 100. So 51-99 are never issued.
+
+- **A name** follows the rules for a key, and a range those for RETURN. If a name looks like one of the program's options, put `--` before it.
+- **If a trench runs short,** give it another range, such as `trench T3 1300-1399`. A block comes from the lowest of its ranges that has enough left, and never spans two. A remainder stays for a smaller request.
+- **A range is never resized or removed.** A new one is refused, with exit code 2, if it overlaps another or starts below the main sequence's next number. Giving a trench a range that it already has changes nothing, and prints what's left.
+- **A ledger from an earlier version** opens with no trenches. Once it has a range, that version refuses to open it.
+
+### After a restore
+A restored copy may have forgotten leases in any trench, and any range that was set aside since. Say that no tablet could hold a number near 1000, **in any trench** or in the main sequence. Before you serve:
+
+1. Run the `trench` commands again that you ran since the copy was made. It's safe to repeat them all. Otherwise the main sequence could hand out a forgotten range's numbers.
+2. Skip ahead, which also gives up every number below 1000 that a range has left:
+
+       out/main --ledger ledger start-at 1000
+
+   It prints each range that lost numbers:
+
+       no new block starts below 1000
+       trench T1 has 100-199, with 0 left
+       trench T2 has 200-299, with 0 left
+       trench T3 has 300-399, with 0 left
+
+3. Give those trenches new ranges:
+
+       out/main --ledger ledger trench T1 1100-1199
+       out/main --ledger ledger trench T2 1200-1299
+       out/main --ledger ledger trench T3 1300-1399
+
+Do the same wherever the next section says to run `start-at`.
 
 ## If the ledger is damaged
 The server answers OK only once the disk says that the change is saved. So an answer survives a crash, a power cut, a full disk or a write that fails. It may not survive a disk, a repair or a copy that loses what was saved. The leases are in `state.0` or `state.1`, in the ledger's folder.
@@ -46,7 +91,7 @@ The server answers OK only once the disk says that the change is saved. So an an
 
 **If it's accepted, the server forgets the lost leases and offers their numbers again.** A lost end looks like a write that the crash interrupted, and can take every lease since the last clean stop. The server may log that it moved some bytes to `state.torn`, but it can also say nothing. So if it didn't stop cleanly, and the disk has had errors or repairs or the folder has been copied since, run `start-at` before you serve, with a number well above any that a tablet could hold. Do the same if a tablet has a lease that its LIST doesn't show. To copy a ledger, first stop the server with SIGTERM, and take the whole folder.
 
-**If it's refused,** `serve`, `start-at` and `begin` all exit with 4, and say to skip ahead before you serve. Keep a copy of the folder. If the message says that it's cut short, you can remove `state.end` as it suggests, but then run `start-at` in the same way **before you serve**. Otherwise restore a copy and run `start-at` on that, or run `begin` in a new folder. Either needs a number well above any that a tablet could hold.
+**If it's refused,** `serve`, `start-at`, `trench` and `begin` all exit with 4, and say to skip ahead before you serve. Keep a copy of the folder. If the message says that it's cut short, you can remove `state.end` as it suggests, but then run `start-at` in the same way **before you serve**. Otherwise restore a copy and run `start-at` on that, or run `begin` in a new folder. Either needs a number well above any that a tablet could hold.
 
 Skipping ahead keeps the numbers unique, and doesn't bring back what was lost. A lost lease's ACK or RETURN gets `ERR no_lease`, and a repeat of its REQUEST gets a new block.
 
@@ -56,66 +101,77 @@ A command is a line of words, at most 256 bytes long, and ends with LF or CR LF.
 | Command | Reply | What it does |
 |-|-|-|
 | `HELLO token` | `OK name` | Says which tablet this is |
-| `REQUEST key count` | `OK lease` | Leases the next 1 to 1,000 numbers. A repeat gets the original lease as it stands now |
+| `REQUEST key count` | `OK lease` | Leases the main sequence's next 1 to 1,000 numbers that are consecutive and outside every range. A repeat gets the original lease as it stands now |
+| `REQUEST key count trench` | `OK lease` | Does the same from that trench's ranges, and doesn't move the main sequence |
 | `ACK key` | `OK lease` | Records that the block arrived |
 | `RETURN key first-last` | `OK lease` | Records that these numbers won't be used. For one number, write `7-7` |
 | `LIST` or `LIST key` | `OK n end` or `OK n more`, and then n leases, one on each line | Lists up to 100 of the tablet's leases, in the ASCII order of their keys. After `more`, send the last key for the next page |
+| `TRENCHES` or `TRENCHES number` | `OK n end` or `OK n more`, and then n lines such as `T3 300-399 80` | Lists up to 100 ranges in numerical order, each with its trench and how many numbers it has left. With a number, it lists those that start above it. After `more`, send the last range's first number |
 
 A **key** is the tablet's own name for a request: 1 to 64 letters, digits, `-`, `_` or `.`. Save it before you send it, and never use it for another request. A UUID will do. Every command after HELLO is safe to send again, so if no reply comes, reconnect and repeat it.
 
-A **lease** is four words: its key, its block, its standing, and the ranges that were returned, as in `7-7,31-50` or `none`. The standing is `offered`, then `acknowledged`, or `returned` once the whole block has been. Leases never expire. A tablet may use its numbers as soon as they're offered, and may return them without acknowledging first.
+A **lease** is four words: its key, its block, its standing, and the ranges that were returned, as in `7-7,31-50` or `none`. A trench's lease has the trench as a fifth word. The standing is `offered`, then `acknowledged`, or `returned` once the whole block has been. Leases never expire. A tablet may use its numbers as soon as they're offered, and may return them without acknowledging first.
 
 | Refusal | Why |
 |-|-|
-| `ERR bad_argument` | A key, a count or a range is malformed or out of range |
-| `ERR key_reused` | The key belongs to a request for a different count |
+| `ERR bad_argument` | A key, a count, a trench's name, a number or a range is malformed or out of range |
+| `ERR key_reused` | The key belongs to a request for a different count or trench. Having no trench counts as different |
+| `ERR no_trench` | No range has been set aside for that trench |
 | `ERR no_lease` | This tablet has no lease with that key |
 | `ERR outside_block` | Some of the numbers aren't in that lease, so none were returned |
-| `ERR over_quota` | The tablet has had 10,000 leases |
-| `ERR exhausted` | The block would go past 999,999,999 |
+| `ERR over_quota` | The tablet has had 10,000 leases, counting those for every trench |
+| `ERR exhausted` | None of the trench's ranges has enough left, or the main sequence's block would go past 999,999,999 |
 | `ERR unauthorized` | The first line wasn't HELLO with a known token |
 | `ERR bad_command` | The line isn't a command |
 | `ERR try_again` | The server is busy, is stopping or can't save. The command may have taken effect, so repeat it later |
 
-The server hangs up after the last three, and on a tablet that's silent for a minute.
+If several apply to a REQUEST, it gets the first in the table. The server hangs up after the last three, and on a tablet that's silent for a minute.
 
 ## What's proved
-The proofs assume that the libraries which store the ledger and check tokens work as they say, and that the disk keeps what it has saved. They start from a command that has been parsed, and stop at the lease or the page that's turned into its reply.
+The proofs assume that the libraries which store the ledger and check tokens work as they say, and that the disk keeps what it has saved. Many also assume that the ledger began empty and was only changed by this program's commands. They start from a command that has been parsed, and stop at the lease or the page that's turned into its reply.
 
 **Of every change that the program can save,** including any that's added later:
-- No number is in two leases. A new lease has only numbers above all that were offered before, whether or not those were acknowledged or returned.
-- A lease is never removed, and keeps its tablet, its key, its block, its acknowledgment and every number that was returned.
-- A ledger that was begun stays begun, and its next number never goes back.
+- No number is in two leases, whichever trenches they're for, and whether or not they were acknowledged or returned. A new lease has only numbers above all that were offered before from its range, or from the main sequence if it has no trench.
+- A trench's numbers are only in leases for that trench, and each of those leases lies within one of its ranges.
+- Once `start-at N` has succeeded, no new lease has a number below N.
+- No two ranges overlap. A range is never resized, removed or given to another trench, and never gets numbers back.
+- A lease is never removed, and keeps its tablet, its key, its block, its trench, its acknowledgment and every number that was returned.
+- A ledger that was begun stays begun, and its main sequence's next number never goes back.
 - A lease's returned ranges are inside its block and in order, and no two overlap or touch.
 
 **Of each command:**
-- A repeated request gets its lease as it stands, and changes nothing. It's refused only if its count differs. A new one gets the next numbers, as many as it asked for, unless they or the tablet's quota have run out.
+- A repeated request gets its lease as it stands, and changes nothing. It's refused only if its count or its trench differs. A new one gets as many numbers as it asked for, and is refused only if its trench is unknown, the tablet's quota has run out or the block fits nowhere, with the reasons in that order.
+- A trench's block is the next numbers of the lowest of its ranges that has enough left, and moves no other range and not the main sequence. Any other block is the lowest that fits outside every range, from the main sequence's next number on, and changes no range.
 - A return succeeds exactly when all of its numbers are in that tablet's lease with that key. It adds just those numbers to the ones that were returned. An acknowledgment succeeds exactly when the tablet has that lease, and changes nothing else in it.
-- A request, an acknowledgment or a return changes no other lease, and changes nothing if the ledger refuses it. The reason for that refusal depends only on the tablet's own leases and on whether the numbers have run out.
+- A request, an acknowledgment or a return changes no other lease, and changes nothing if the ledger refuses it. The reason for that refusal depends only on the tablet's own leases, on whether the trench is known and on whether the numbers have run out. An acknowledgment or a return changes no range.
 - A lease's standing is `returned` exactly when every number in its block has been. Otherwise it's `acknowledged` if the tablet has acknowledged it, and `offered` if not.
 - A list has only the tablet's own leases, as they stand, in order and once each. It leaves none out: any that follows the given key is on the page or comes after it. It says `more` exactly when there are more, and then has 100.
+- TRENCHES has the same guarantees for the ranges that start above the given number, in numerical order.
+- `trench` succeeds exactly when the ledger has been begun, and either the trench has that very range, or the range overlaps none and doesn't start below the main sequence's next number. In the second case it adds that range with all of its numbers left. It changes nothing else, and prints the ledger's answer only once the store says that it has saved a change.
 - `begin` succeeds exactly when the ledger hasn't been begun, and then sets its first number. Otherwise it changes nothing. No other command begins a ledger.
-- `start-at` succeeds exactly when the ledger has been begun and wouldn't go back. It then sets the next number, and it never changes a lease. It prints its success only after that, and once the store says that it has saved a change.
+- `start-at` succeeds exactly when the ledger has been begun and wouldn't go back. It then sets the main sequence's next number, and each range loses just the numbers that it had left below that. It never changes a lease. It prints its success only after that, and once the store says that it has saved a change.
 
 **Of a connection:**
-- A command is put to the ledger just as it was parsed, and in a name that the token check gave on that connection. No tablet can run `begin` or `start-at`.
+- A command is put to the ledger just as it was parsed, and in a name that the token check gave on that connection. No tablet can run `begin`, `start-at` or `trench`.
 - The OK for a request, an acknowledgment or a return is made from the ledger's own answer, and only once the store says that it has saved a change, or already has the lease like that. It's only tested that the change is the one which gave that answer, and that a refusal comes from the real ledger.
-- A list is made from the ledger that the store says it has saved.
+- LIST and TRENCHES are answered from the ledger that the store says it has saved.
 
-Blocks come from one sequence, so a tablet can tell from its own blocks how many numbers went to others or were skipped.
+Blocks go out in order, so a tablet can tell from its own blocks, and from TRENCHES, how many numbers went to others or were skipped.
 
 ## What's checked as it runs
 Before it listens, the server checks that each token would fit in a HELLO and be read back from it.
 
-Before each save, the server also checks that a new lease has only fresh numbers, that no lease loses anything, and that the ledger stays begun and doesn't go back. `begin` checks that a ledger which was never begun has used no numbers. The returned ranges are checked as a lease is read from the disk. Leases that are read aren't compared with each other, so the server trusts a ledger that the store accepts (see "If the ledger is damaged").
+Before each save, the server also checks that a new lease has only fresh numbers from its own trench or the main sequence, that no lease loses anything, that a new range has only numbers that were free, that no range changes but by having fewer left, and that the ledger stays begun and doesn't go back. `begin` checks that a ledger which was never begun has used no numbers. The returned ranges are checked as a lease is read from the disk. Leases and ranges that are read aren't compared with each other, so the server trusts a ledger that the store accepts (see "If the ledger is damaged").
 
 ## What's only tested
-- That what the store has saved survives a crash, a power cut, a full disk or a failed sync, and that a list shows nothing unsaved. Those are simulated, and the built server is also killed under load.
+- That what the store has saved survives a crash, a power cut, a full disk or a failed sync, and that LIST and TRENCHES show nothing unsaved. Those are simulated, and the built server is also killed under load.
 - That repeats, refusals and lists are still answered while nothing can be saved.
 - Which damage to a ledger is refused, and that skipping ahead works after the rest. Those tests damage the file after a clean stop and after a kill.
 - That a token leads to the right tablet and is never logged or saved, how a line is parsed, and the text of the replies and their sending. Random sessions are compared with a plain model.
 - That the check before listening finds every token in TABLETS, so that each can sign in if the server is listening, and that its message shows none of them.
-- That commands which arrive together all count, that `begin` and `start-at` get the number that was typed, and that `serve` refuses a folder with no ledger.
+- That commands which arrive together all count, that `begin`, `start-at` and `trench` get what was typed, and that `serve` refuses a folder with no ledger.
+- The count of numbers left that's shown for a range, which ranges `start-at` prints, and the reasons that a refused `trench` gives.
+- That a ledger from before trenches opens, that the steps after a restore work, and that the built program copes with 2,000 ranges.
 - The exit codes and messages, and that a `begin` which is interrupted, or races with another, begins the ledger at most once.
 - The 256 bytes and the 30 seconds for a line, and the silent minute.
 - That clients who don't read their lists can't run the server out of memory. It's proved that memory is set aside before each page unless its returned ranges were counted as 1,000 or fewer. It's only tested that the count is right and the memory is enough: the built server gets 64 MB, and 100 such clients ask for the largest pages.
