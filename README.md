@@ -56,7 +56,7 @@ A request with no trench uses the **main sequence,** which steps over the ranges
 - **A ledger from an earlier version** opens with no trenches. Once it has a range, that version refuses to open it.
 
 ### After a restore
-A restored copy may have forgotten leases in any trench, and any range that was set aside since. Say that no tablet could hold a number near 1000, **in any trench** or in the main sequence. Before you serve:
+A restored copy may have forgotten leases in any trench, and any range that was set aside since. Choose a number well above any that a tablet could hold, **in any trench** or in the main sequence, and no lower than any that you've given `start-at` before. Here it's 1000. Before you serve:
 
 1. Run the `trench` commands again that you ran since the copy was made. It's safe to repeat them all. Otherwise the main sequence could hand out a forgotten range's numbers.
 2. Skip ahead, which also gives up every number below 1000 that a range has left:
