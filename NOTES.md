@@ -1,7 +1,7 @@
 # Notes
 
 ## Open questions
-None.
+**Is it right that a short lease remembers the count that was asked for?** The ticket for `or-fewer` says that the lease is "just as if the tablet had asked for as many numbers as it got". Taken literally, if `REQUEST h 30 T1 or-fewer` got 19 numbers and the reply was lost, sending it again would get `ERR key_reused`. That breaks rule 2 and SPEC.md, so that exact repeat gets its lease. All else is as the ticket says: `h 19 T1` gets the lease too, with or without the word, while `h 30 T1` and `h 25 T1 or-fewer` get `ERR key_reused`.
 
 ## Rules that must always hold
 1. No number is ever in two leases, whichever trenches they're for, even if it was returned, its offer was never acknowledged, or the server restarted.
@@ -17,6 +17,8 @@ None.
 11. A trench's numbers go out only in leases for that trench, and those leases have no others.
 12. Once `start-at N` has succeeded, no new lease has a number below N.
 13. A trench's range is never resized or removed, and no two ranges overlap. No tablet can set one aside.
+14. A new lease never has more numbers than I asked for. It has fewer only if I said `or-fewer`, and none of the trench's ranges had enough.
+15. With `or-fewer`, I'm never told `exhausted` while the trench has a number left.
 
 Rules 1, 3 and 11 to 13 rest on a disk that keeps what it has saved (README.md, "If the ledger is damaged"). There's to be no second file and no automatic skip, since power cuts are routine on a dig, and a gap after each would waste its numbers.
 
