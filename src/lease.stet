@@ -1,6 +1,6 @@
 // One block of numbers that has been offered to a tablet, and what has become of it.
 import server/store
-import ./numbers { Range, Trench, includes }
+import ./numbers { BlockSize, Range, Trench, includes }
 import ./refusal { Refusal }
 
 pub type Standing = offered | acknowledged | returned
@@ -12,6 +12,8 @@ pub type Lease {
   // again.
   pub readonly returned: List<Range> = [],
   pub readonly trench: Trench? = none,  // This is none for a block from the main sequence.
+  // The count that was asked for, if the block has fewer. It's only kept to recognize a repeat.
+  pub readonly short_of: BlockSize? = none,
 }
   // The returned ranges are inside the block and in order, and no two of them overlap or touch.
   claim every range in @returned { @block.first <= range.first and range.last <= @block.last }
@@ -19,7 +21,15 @@ pub type Lease {
 
 pub Lease is Equal, store.Row
 
-pub fn Lease.new(block: Range, trench: Trench? = none) -> Lease { Lease { block, trench } }
+pub fn Lease.new(block: Range, trench: Trench? = none, short_of: BlockSize? = none) -> Lease {
+  Lease { block, trench, short_of }
+}
+
+// Whether a request with this lease's key is for as many numbers as it has, or is the very one that
+// it fell short of.
+pub fn Lease.answers(self, count: BlockSize, trench: Trench?, or_fewer: Bool) -> Bool {
+  @trench == trench and (@block.size() == count or (or_fewer and @short_of == some(count)))
+}
 
 pub fn Lease.standing(self) -> Standing {
   // It's `returned` exactly when every number has been, however many returns that took.

@@ -52,12 +52,13 @@ pub Ledger is saved_state.Stored {
     tx.guard_rule("a new lease has only numbers that this change used up", blocks_are_fresh)
 
     leases_last = tx.keeps_rule(
-      "a lease keeps its tablet, its key, its block, its trench and its acknowledgment",
+      "a lease keeps its tablet, its key, its request, its block and its acknowledgment",
       after.leases.all_changes(before.leases, (_, was, now) => match (was, now) {
         (none, _) => true
         (some(_), none) => false
         (some(earlier), some(later)) => later.block == earlier.block
           and later.trench == earlier.trench
+          and later.short_of == earlier.short_of
           and (later.is_acknowledged or not earlier.is_acknowledged)
       }),
     )
@@ -291,7 +292,8 @@ pub fn Ledger.lease(self, tablet: Tablet, key: Key) -> Lease? {
   @leases.get((tablet, key))
 }
 
-// Leases the next `count` numbers of the trench, or of the main sequence if there's none. A repeat
+// Leases the next `count` numbers of the trench, or of the main sequence if there's none. With
+// `or_fewer`, a trench that has no room for them gives the largest block that it can. A repeat
 // returns the lease that this request already has.
 pub fn Ledger.request(
   edit self,
@@ -299,6 +301,7 @@ pub fn Ledger.request(
   key: Key,
   count: BlockSize,
   trench: Trench? = none,
+  or_fewer: Bool = false,
 ) -> Lease {
   // **A repeat** gets its lease as it stands, and uses up nothing.
   claim if (old @leases).row((tablet, key)) is some(original) {
@@ -343,19 +346,19 @@ pub fn Ledger.request(
   }
 
   if @leases.get((tablet, key)) is some(original) {
-    if original.block.size() != count or original.trench != trench { fail Refusal.key_reused }
+    if not original.answers(count, trench, or_fewer) { fail Refusal.key_reused }
     return original
   }
 
   if trench is some(name) and not trenches.has_trench(@ranges, name) { fail Refusal.no_trench }
   if @leases.count_under(tablet) >= max_leases_per_tablet { fail Refusal.over_quota }
   block = if trench is some(name) {
-    @take_from_trench(name, count)
+    @take_from_trench(name, count, or_fewer)
   } else {
     @take_from_sequence(count)
   }
 
-  offered = Lease(block, trench)
+  offered = Lease(block, trench, short_of: if block.size() < count { count } else { none })
   @leases.insert((tablet, key), offered)
   offered
 }
@@ -366,9 +369,13 @@ fn Ledger.take_from_sequence(edit self, count: BlockSize) -> Range {
   block
 }
 
-fn Ledger.take_from_trench(edit self, trench: Trench, count: BlockSize) -> Range {
-  source = trenches.lowest_with_room(@ranges, trench, count) else fail Refusal.exhausted
-  block = Range { first: source.next_number, last: source.next_number + count - 1 }
+fn Ledger.take_from_trench(edit self, trench: Trench, count: BlockSize, or_fewer: Bool) -> Range {
+  var found = trenches.lowest_with_room(@ranges, trench, count)
+  if found is none and or_fewer { found = trenches.with_most_left(@ranges, trench) }
+  source = found else fail Refusal.exhausted
+
+  size = min(count, source.left())
+  block = Range { first: source.next_number, last: source.next_number + size - 1 }
   @ranges.put(source.range.last, TrenchRange { ..source, next_number: block.last + 1 })
   block
 }

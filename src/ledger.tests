@@ -133,6 +133,19 @@ test "a trench's block comes from its lowest range with room, and never spans tw
   expect ledger.next_number == 1
 }
 
+test "or-fewer takes the lowest range with room, or else the lowest of those with the most left" {
+  own = [span(40, 45), span(30, 35), span(13, 16), span(10, 12)]
+  var ledger = with_ranges(1, own.map(range => (Trench("T1"), range)))
+  _ = ledger.set_aside("T2", span(50, 99))
+  expect ledger.request(north, "a", 2, "T1", or_fewer: true).block == span(10, 11)
+  for i, block in [span(30, 35), span(40, 45), span(13, 16), span(12, 12)] {
+    expect ledger.request(north, "k{i}", 7, "T1", or_fewer: true).block == block
+  }
+
+  expect ledger.request(north, "more", 1, "T1", or_fewer: true) fails :exhausted
+  expect ledger.next_number == 1
+}
+
 test "a tablet has one quota, and its refusals come in order" {
   var ledger = with_ranges(1, [("T1", span(1, 5_000))])
   for i in 0..10_000 {
@@ -144,6 +157,18 @@ test "a tablet has one quota, and its refusals come in order" {
   expect ledger.request(north, "more", 1, "T1") fails :over_quota
   expect ledger.request(north, "more", 1) fails :over_quota
   expect ledger.request(south, "more", 1, "T1") fails :exhausted
+}
+
+test "a short lease counts once toward the quota, and or-fewer's refusals come in the same order" {
+  var ledger = with_ranges(1, [("T1", span(1, 3))])
+  expect ledger.request(north, "short", 5, "T1", or_fewer: true).block == span(1, 3)
+  for i in 0..9_999 { _ = ledger.request(north, "k{i}", 1) }
+
+  expect ledger.request(north, "short", 5, "T1", or_fewer: true).block == span(1, 3)
+  expect ledger.request(north, "short", 5, "T9", or_fewer: true) fails :key_reused
+  expect ledger.request(north, "more", 5, "T9", or_fewer: true) fails :no_trench
+  expect ledger.request(north, "more", 5, "T1", or_fewer: true) fails :over_quota
+  expect ledger.request(south, "more", 5, "T1", or_fewer: true) fails :exhausted
 }
 
 // ## The rules for every change
@@ -231,6 +256,13 @@ test "a lease can't be moved to a trench" {
   moved.acknowledge()
   for range in already_returned { moved.return_numbers(range) }
   expect not is_allowed(ledger => ledger.leases.put((north, "a"), moved))
+}
+
+test "a lease can't come to answer another count" {
+  var changed = Lease(span(1, 10), short_of: 30)
+  changed.acknowledge()
+  for range in already_returned { changed.return_numbers(range) }
+  expect not is_allowed(ledger => ledger.leases.put((north, "a"), changed))
 }
 
 fn can_put_range(trench: Trench, range: Range, next_number: Int) -> Bool {

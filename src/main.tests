@@ -629,6 +629,53 @@ fn skip_every_trench_ahead() {
   expect send("north", "REQUEST d 5 T2") == "OK d 205-209 offered none T2"
 }
 
+fn take_what_a_trench_has_left() {
+  expect send("north", "REQUEST h 30 T1 or-fewer") == "OK h 1151-1180 offered none T1"
+  expect send("south", "REQUEST h 30 T1") == "ERR exhausted"
+  expect send("south", "REQUEST h 30 T1 or-fewer") == "OK h 1181-1199 offered none T1"
+  expect send("south", "REQUEST i 1 T1 or-fewer") == "ERR exhausted"
+}
+
+fn use_the_short_lease() {
+  expect send("south", "ACK h") == "OK h 1181-1199 acknowledged none T1"
+  expect send("south", "RETURN h 1195-1200") == "ERR outside_block"
+  expect send("south", "RETURN h 1195-1199") == "OK h 1181-1199 acknowledged 1195-1199 T1"
+  expect send("south", "LIST e") == "OK 1 end\nh 1181-1199 acknowledged 1195-1199 T1"
+}
+
+fn take_from_the_fullest_range() {
+  while_stopped(() => {
+    for range in ["1300-1304", "1305-1312", "1400-1407"] { _ = output_of("trench T2 {range}") }
+  })
+
+  expect send("north", "REQUEST i 10 T2 or-fewer") == "OK i 1305-1312 offered none T2"
+  expect send("north", "REQUEST j 3 T2 or-fewer") == "OK j 1300-1302 offered none T2"
+  expect send("north", "REQUEST k 1000 T2 or-fewer") == "OK k 1400-1407 offered none T2"
+  expect send("north", "TRENCHES 1200")
+    == "OK 3 end\nT2 1300-1304 2\nT2 1305-1312 0\nT2 1400-1407 0"
+  expect send("north", "REQUEST l 5") == "OK l 1201-1205 offered none"
+}
+
+fn be_refused_despite_or_fewer() {
+  expect send("north", "REQUEST n 1001 T2 or-fewer") == "ERR bad_argument"
+  expect send("north", "REQUEST n 5 T9 or-fewer") == "ERR no_trench"
+  expect send("north", "REQUEST n 5 or-fewer") == "ERR no_trench"
+  for arguments in ["d 4 T2", "d 6 T2", "d 5 T1"] {
+    expect send("north", "REQUEST {arguments} or-fewer") == "ERR key_reused"
+  }
+
+  reply = write_bytes("north", "REQUEST n 5 T2 fewer\n", 10s)
+  expect reply.bytes().utf8_lossy() == "ERR bad_command\n" and reply.is_closed()
+}
+
+fn take_the_last_numbers_after_a_kill() {
+  kill()
+  start([])
+  reconnect()
+  expect send("north", "ACK k") == "OK k 1400-1407 acknowledged none T2"
+  expect send("south", "REQUEST i 3 T2 or-fewer") == "OK i 1303-1304 offered none T2"
+}
+
 test "a dig is numbered by trench" {
   with_server(() => {
     set_three_ranges_aside()
@@ -637,6 +684,11 @@ test "a dig is numbered by trench" {
     step_over_the_ranges()
     give_a_trench_more_after_a_kill()
     skip_every_trench_ahead()
+    take_what_a_trench_has_left()
+    use_the_short_lease()
+    take_from_the_fullest_range()
+    be_refused_despite_or_fewer()
+    take_the_last_numbers_after_a_kill()
   })
 }
 
@@ -778,6 +830,44 @@ test "a restored copy carries on as README.md says, and issues none of the forgo
     expect send("south", "REQUEST a 20 T1") == "OK a 1100-1119 offered none T1"
     expect send("south", "REQUEST b 20 T2") == "ERR exhausted"
     expect send("south", "REQUEST b 20") == "OK b 1000-1019 offered none"
+  })
+}
+
+// ## Short leases
+
+// Runs the scene once north has asked T1 for 30 numbers, and got the 19 that it had.
+fn with_short_lease(scene: fn()) {
+  with_server(() => {
+    while_stopped(() => { _ = output_of("trench T1 101-119") })
+    expect send("north", "REQUEST a 30 T1 or-fewer") == "OK a 101-119 offered none T1"
+    scene()
+  })
+}
+
+test "a request that got fewer can be repeated, even after a power cut and once there's room" {
+  with_short_lease(() => {
+    expect send("north", "REQUEST a 30 T1 or-fewer") == "OK a 101-119 offered none T1"
+    for line in ["ACK a", "RETURN a 110-119"] { expect send("north", line).starts_with("OK") }
+    cut_power_and_restart()
+    while_stopped(() => { _ = output_of("trench T1 200-299") })
+    expect send("north", "REQUEST a 30 T1 or-fewer") == "OK a 101-119 acknowledged 110-119 T1"
+    expect send("north", "TRENCHES") == "OK 2 end\nT1 101-119 0\nT1 200-299 100"
+  })
+}
+
+test "to any other request, a short lease is as if its own size had been asked for" {
+  with_short_lease(() => {
+    for arguments in ["19 T1", "19 T1 or-fewer"] {
+      expect send("north", "REQUEST a {arguments}") == "OK a 101-119 offered none T1"
+    }
+
+    for arguments in ["30 T1", "30", "19", "30 T2 or-fewer"] {
+      expect send("north", "REQUEST a {arguments}") == "ERR key_reused"
+    }
+
+    for count in [18, 20, 29, 31] {
+      expect send("north", "REQUEST a {count} T1 or-fewer") == "ERR key_reused"
+    }
   })
 }
 

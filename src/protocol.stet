@@ -5,7 +5,7 @@ import ./numbers { BlockSize, Key, Number, Range, Tablet, Trench }
 import ./refusal { Refusal }
 
 pub type Command =
-  | request(key: Key, count: BlockSize, trench: Trench?)
+  | request(key: Key, count: BlockSize, trench: Trench?, or_fewer: Bool)
   | acknowledge(key: Key)
   | return_numbers(key: Key, unused: Range)
   | list(after: Key?)
@@ -22,9 +22,11 @@ pub fn parse_hello(line: [u8]) -> Text? {
 pub fn parse(line: [u8]) -> Command {
   text = line.utf8() else fail Refusal.bad_command
   match text.words().list() {
-    ["REQUEST", key, count] => :request(parse_key(key), parse_count(count), none)
+    ["REQUEST", key, count] => :request(parse_key(key), parse_count(count), none, or_fewer: false)
     ["REQUEST", key, count, trench] =>
-      :request(parse_key(key), parse_count(count), parse_trench(trench))
+      :request(parse_key(key), parse_count(count), parse_trench(trench), or_fewer: false)
+    ["REQUEST", key, count, trench, "or-fewer"] =>
+      :request(parse_key(key), parse_count(count), parse_trench(trench), or_fewer: true)
     ["ACK", key] => :acknowledge(parse_key(key))
     ["RETURN", key, unused] => :return_numbers(parse_key(key), parse_range(unused))
     ["LIST"] => :list(none)

@@ -1,12 +1,23 @@
 test "a request has a key and a count" {
-  expect parse("REQUEST Trench-7_a.1 1") == :request("Trench-7_a.1", 1, none)
-  expect parse(" REQUEST  {"k".repeat(64)}\t1000 ") == :request("k".repeat(64), 1000, none)
+  expect parse("REQUEST Trench-7_a.1 1") == :request("Trench-7_a.1", 1, none, or_fewer: false)
+  expect parse(" REQUEST  {"k".repeat(64)}\t1000 ")
+    == :request("k".repeat(64), 1000, none, or_fewer: false)
 }
 
 test "a request can name a trench, by the rules for a key" {
   name = Trench(each("T3", "5", "t".repeat(64)[..]))
-  expect parse("REQUEST a 5 {name}") == :request("a", 5, name)
+  expect parse("REQUEST a 5 {name}") == :request("a", 5, name, or_fewer: false)
   expect parse("REQUEST a 5 {each("é", "a/b", "t".repeat(65)[..])}") fails :bad_argument
+}
+
+test "or-fewer is the only word that can follow a trench, and anywhere else it's a name" {
+  expect parse("REQUEST a 5 T1 or-fewer") == :request("a", 5, "T1", or_fewer: true)
+  expect parse("REQUEST a 5 or-fewer") == :request("a", 5, "or-fewer", or_fewer: false)
+  expect parse("REQUEST a 5 or-fewer or-fewer") == :request("a", 5, "or-fewer", or_fewer: true)
+  expect parse("REQUEST {each("é 5 T1", "a 0 T1", "a 5 a/b")} or-fewer") fails :bad_argument
+
+  other = each("fewer", "OR-FEWER", "or_fewer", "or-fewer or-fewer")
+  expect parse("REQUEST a {each(0, 5)} T1 {other}") fails :bad_command
 }
 
 test "a key or a count that's malformed or out of range is refused" {

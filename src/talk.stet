@@ -94,8 +94,8 @@ fn answer_commands(edit connection: listener.Connection, tablet: Tablet) {
 // Returns the reply.
 fn run(edit connection: listener.Connection, tablet: Tablet, command: Command) -> Text {
   // The ledger is asked just what the command says, and in this tablet's name.
-  claim before Ledger.request(_, caller, key, count, trench) {
-    caller == tablet and command == :request(key, count, trench)
+  claim before Ledger.request(_, caller, key, count, trench, or_fewer) {
+    caller == tablet and command == :request(key, count, trench, or_fewer)
   }
 
   claim before Ledger.acknowledge(_, caller, key) {
@@ -132,7 +132,7 @@ fn run(edit connection: listener.Connection, tablet: Tablet, command: Command) -
   // The reply is the ledger's own answer to that.
   claim if succeeds {
     match command {
-      :request(key, _, _) => any Ledger.request(_, _, _, _, _) returned held {
+      :request(key, _, _, _) => any Ledger.request(_, _, _, _, _, _) returned held {
         result == protocol.lease_reply(key, held)
       }
       :acknowledge(key) => any Ledger.acknowledge(_, _, _) returned held {
@@ -150,7 +150,7 @@ fn run(edit connection: listener.Connection, tablet: Tablet, command: Command) -
 
   // **A tablet hears only of a lease that the store has saved,** either just now or earlier.
   claim if succeeds
-      and command is (:request(key, _, _) | :acknowledge(key) | :return_numbers(key, _)) {
+      and command is (:request(key, _, _, _) | :acknowledge(key) | :return_numbers(key, _)) {
     (any saved_state.Database<Ledger>.change<Lease>(_, _) returned saved {
       result == protocol.lease_reply(key, saved)
     })
@@ -160,8 +160,8 @@ fn run(edit connection: listener.Connection, tablet: Tablet, command: Command) -
   }
 
   match command {
-    :request(key, count, trench) =>
-      change_lease(tablet, key, state => state.request(tablet, key, count, trench))
+    :request(key, count, trench, or_fewer) =>
+      change_lease(tablet, key, state => state.request(tablet, key, count, trench, or_fewer))
     :acknowledge(key) => change_lease(tablet, key, state => state.acknowledge(tablet, key))
     :return_numbers(key, unused) =>
       change_lease(tablet, key, state => state.return_numbers(tablet, key, unused))

@@ -97,6 +97,16 @@ pub fn lowest_with_room(ranges: Ranges, trench: Trench, count: BlockSize) -> Tre
   none
 }
 
+// Returns the trench's range that has the most left, and the lowest on a tie, unless all are empty.
+pub fn with_most_left(ranges: Ranges, trench: Trench) -> TrenchRange? {
+  var best: TrenchRange? = none
+  for row in ranges.all_with_key(by => by.trench, trench) {
+    if row.value().left() > (best?.left() else 0) { best = row.value() }
+  }
+
+  best
+}
+
 pub spec fn TrenchRange.can_offer(self, trench: Trench, count: Int) -> Bool {
   @trench == trench and @next_number + count - 1 <= @range.last
 }
