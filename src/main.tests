@@ -871,6 +871,24 @@ test "to any other request, a short lease is as if its own size had been asked f
   })
 }
 
+// The last version without or-fewer wrote this: `begin 1`, `trench T1 100-109`, and north's
+// `REQUEST old 6 T1`.
+const ledger_before_or_fewer = embed "../test/before-or-fewer/"
+
+test "a ledger from before or-fewer opens, and its leases answer only their own counts" {
+  with_empty_disk(() => {
+    for (name, bytes) in ledger_before_or_fewer { write_file("ledger/{name}", bytes) }
+    start([])
+    connect("north", "north")
+    for arguments in ["6 T1", "6 T1 or-fewer"] {
+      expect send("north", "REQUEST old {arguments}") == "OK old 100-105 offered none T1"
+    }
+
+    expect send("north", "REQUEST old 7 T1 or-fewer") == "ERR key_reused"
+    expect send("north", "REQUEST a 7 T1 or-fewer") == "OK a 106-109 offered none T1"
+  })
+}
+
 // ## Connections
 
 test "a line that isn't a command ends the connection, and the lines after it aren't run" {
@@ -1020,6 +1038,32 @@ test "of requests that arrive together with one key and different trenches, just
   })
 }
 
+test "or-fewer requests that arrive together share out every number that a trench has" {
+  with_server(() => {
+    while_stopped(() => {
+      for range in ["1-7", "8-10"] { _ = output_of("trench T1 {range}") }
+    })
+
+    lines = ["a", "b", "c", "d"].map(key => "REQUEST {key} 5 T1 or-fewer")
+    replies = race("north", lines.map(line => line[..]))
+    expect replies.count(reply => reply == "ERR exhausted") == 1
+    granted = replies.filter(reply => reply.starts_with("OK"))
+    expect granted.map(reply => block_in(reply)).sorted() == ["1-5", "6-7", "8-10"]
+  })
+}
+
+test "a retry that overtakes its request gets the same short block, and empties no other range" {
+  with_server(() => {
+    while_stopped(() => {
+      for range in ["1-3", "6-7"] { _ = output_of("trench T1 {range}") }
+    })
+
+    line = "REQUEST a 5 T1 or-fewer"
+    expect race("north", [line, line, line]).all(reply => reply == "OK a 1-3 offered none T1")
+    expect send("south", "TRENCHES") == "OK 2 end\nT1 1-3 0\nT1 6-7 2"
+  })
+}
+
 test "an acknowledgment and returns that arrive together all count" {
   with_server(() => {
     expect send("north", "REQUEST a 9") == "OK a 1-9 offered none"
@@ -1071,6 +1115,22 @@ test "whatever fails, a trench's block that was heard of, or counted as gone, is
     blocks = ["south", "north"].map(tablet => block_in(send(tablet, "REQUEST a 5 T1")))
     expect blocks == ["105-109", "100-104"] or (blocks == ["100-104", "105-109"] and not was_heard)
     expect send("south", "TRENCHES") == "OK 1 end\nT1 100-199 90"
+  })
+}
+
+test "whatever fails, a request that gets fewer can be sent again, and takes just one block" {
+  with_server(() => {
+    while_stopped(() => {
+      for range in ["1-3", "6-7"] { _ = output_of("trench T1 {range}") }
+    })
+
+    line = "REQUEST a 5 T1 or-fewer"
+    was_heard = simulate(() => send("north", line)).contains("a 1-3")
+
+    cut_power_and_restart()
+    replies = ["south", "north"].map(tablet => send(tablet, line))
+    expect replies.sorted() == ["OK a 1-3 offered none T1", "OK a 6-7 offered none T1"]
+    expect block_in(replies[1]) == "1-3" or not was_heard
   })
 }
 

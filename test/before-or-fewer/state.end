@@ -1,0 +1,2 @@
+
+2491919565 1823 5 4 1725
