@@ -1342,6 +1342,7 @@ test "a ledger that's refused as cut short can go on without state.end, by skipp
 type Caller = north | south
 type Label = a | b | c
 type Count = Int where 1 <= it <= 6
+type Counts = List<Count> where 1 <= it.size <= 8
 type Low = Int where 1 <= it <= 12
 
 type Step =
@@ -1360,6 +1361,7 @@ data Plot { pit: Pit, first: Spot, count: Count }
 type DigStep =
   | usual(Step)
   | request_in(Caller, Label, Count, Pit)
+  | request_or_fewer(Caller, Label, Count, Pit)
   | set_aside(Plot)
   | start_at(Spot)
 
@@ -1376,6 +1378,7 @@ data Tag {
   owner: Caller,
   key: Label,
   pit: Pit?,
+  asked_for: Count,
   is_acknowledged: Bool = false,
   is_returned: Bool = false,
 }
@@ -1418,18 +1421,31 @@ fn Model.describe(self, owner: Caller, key: Label) -> Text {
   "{key.name} {held[0]}-{held[held.size - 1]} {standing} {runs}{fifth_word}"
 }
 
-fn Model.request(edit self, owner: Caller, key: Label, count: Count, pit: Pit?) -> Text {
+fn Model.request(
+  edit self,
+  owner: Caller,
+  key: Label,
+  count: Count,
+  pit: Pit?,
+  or_fewer: Bool = false,
+) -> Text {
   held = @numbers_of(owner, key)
+  tag = Tag { owner, key, pit, asked_for: count }
   if not held.is_empty() {
-    if held.size != count or @tag(held[0]).pit != pit { return "ERR key_reused" }
+    is_same_count = held.size == count or (or_fewer and @tag(held[0]).asked_for == count)
+    if not is_same_count or @tag(held[0]).pit != pit { return "ERR key_reused" }
   } else if pit is not none {
     own = @plots.filter(plot => some(plot.pit) == pit)
     if own.is_empty() { return "ERR no_trench" }
-    source = own.first_where(plot => @left_in(plot).size >= count) else return "ERR exhausted"
-    for n in @left_in(source).first_items(count) { @tags[n] = Tag { owner, key, pit } }
+
+    // This is what a tablet would do without the word: try ever smaller counts.
+    var size: Int = count
+    while or_fewer and size > 1 and own.all(plot => @left_in(plot).size < size) { size -= 1 }
+    source = own.first_where(plot => @left_in(plot).size >= size) else return "ERR exhausted"
+    for n in @left_in(source).first_items(size) { @tags[n] = tag }
   } else {
     while numbers_from(@next, count).any(n => @is_set_aside(n)) { @next += 1 }
-    for n in numbers_from(@next, count) { @tags[n] = Tag { owner, key, pit } }
+    for n in numbers_from(@next, count) { @tags[n] = tag }
     @next += count
   }
 
@@ -1500,6 +1516,11 @@ fn Model.apply(edit self, step: DigStep) -> Exchange? {
       line: "REQUEST {key.name} {count} {pit.name}",
       reply: @request(caller, key, count, pit),
     }
+    :request_or_fewer(caller, key, count, pit) => Exchange {
+      caller,
+      line: "REQUEST {key.name} {count} {pit.name} or-fewer",
+      reply: @request(caller, key, count, pit, or_fewer: true),
+    }
     :usual(:acknowledge(caller, key)) => Exchange {
       caller,
       line: "ACK {key.name}",
@@ -1558,6 +1579,31 @@ test "the server agrees with a tag on every number" (steps: Steps) {
 
 test "with trenches, the server agrees with a tag on every number" (plots: Plots, steps: DigSteps) {
   with_server(() => { _ = play(with_trenches(plots, steps)) })
+}
+
+// This needs no model, so it can't share a misreading with one.
+test "every or-fewer request can be repeated, and is refused only once the trench is used up" (
+  sizes: Counts,
+  counts: Counts,
+) {
+  with_server(() => {
+    while_stopped(() => {
+      for i, size in sizes { _ = output_of("trench T1 {6 * i + 1}-{6 * i + size}") }
+    })
+
+    var left: Int = sizes.sum()
+    for i, count in counts {
+      line = "REQUEST k{i} {count} T1 or-fewer"
+      reply = send("north", line)
+      expect send("north", line) == reply
+      expect (reply == "ERR exhausted") == (left == 0)
+      if left > 0 {
+        got = protocol.parse_range(block_in(reply)).size()
+        expect got <= min(count, left)
+        left -= got
+      }
+    }
+  })
 }
 
 type Trouble = full | full_since_restart | failing | stalled
