@@ -76,6 +76,7 @@ pub fn Lease.keeps_returns_of(self, earlier: Lease) -> Bool {
 pub spec fn Lease.is_after_return(self, earlier: Lease, unused: Range) -> Bool {
   @block == earlier.block
     and @trench == earlier.trench
+    and @short_of == earlier.short_of
     and @is_acknowledged == earlier.is_acknowledged
     and every number: Int {
       includes(@returned, number)

@@ -305,17 +305,20 @@ pub fn Ledger.request(
 ) -> Lease {
   // **A repeat** gets its lease as it stands, and uses up nothing.
   claim if (old @leases).row((tablet, key)) is some(original) {
-    identical(self, old self)
-      and succeeds
-        == (original.block.last - original.block.first + 1 == count and original.trench == trench)
+    identical(self, old self) and succeeds == is_repeat(original, count, trench, or_fewer)
   }
 
-  // A new request gets `count` numbers, unless they or the tablet's quota have run out.
+  // **Any request that succeeds can be sent again,** however few numbers it got. `rules` keeps all
+  // that this depends on, through every later change.
+  claim if succeeds { is_repeat(result, count, trench, or_fewer) }
+
+  // A new request gets a block, unless the numbers or the tablet's quota have run out. With
+  // `or_fewer`, one number in the trench is enough.
   claim if (old @leases).row((tablet, key)) is none and are_apart(old @ranges) {
-    succeeds == ((old self).has_room(count, trench) and (old @leases).count_under(tablet) < 10_000)
+    needed = if or_fewer and trench is not none { 1 } else { count }
+    succeeds == ((old self).has_room(needed, trench) and (old @leases).count_under(tablet) < 10_000)
       and if succeeds {
-        result.block.last - result.block.first + 1 == count
-          and not result.is_acknowledged
+        not result.is_acknowledged
           and result.returned.is_empty()
           and result.trench == trench
           and if trench is some(name) {
@@ -324,6 +327,30 @@ pub fn Ledger.request(
             @took_from_sequence(old self, result.block)
           }
       }
+  }
+
+  // **It never has more numbers than were asked for.** It has fewer only with `or_fewer`, and if
+  // none of the trench's ranges had more than it got. Only then is the count kept.
+  claim if (old @leases).row((tablet, key)) is none and are_apart(old @ranges) and succeeds {
+    size = result.block.last - result.block.first + 1
+    if size == count {
+      result.short_of is none
+    } else {
+      size < count
+        and or_fewer
+        and trench is not none
+        and not (old self).has_room(size + 1, trench)
+        and result.short_of == some(count)
+    }
+  }
+
+  // **With `or_fewer`, a trench isn't exhausted while it has a number left.**
+  claim if or_fewer and are_apart(old @ranges) and fails Refusal.exhausted {
+    every last: Number {
+      if (old @ranges).row(last) is some(kept) and trench == some(kept.trench) {
+        kept.next_number > kept.range.last
+      }
+    }
   }
 
   // The reason for a refusal tells nothing about another tablet's leases.
@@ -378,6 +405,12 @@ fn Ledger.take_from_trench(edit self, trench: Trench, count: BlockSize, or_fewer
   block = Range { first: source.next_number, last: source.next_number + size - 1 }
   @ranges.put(source.range.last, TrenchRange { ..source, next_number: block.last + 1 })
   block
+}
+
+// Whether such a request, with this lease's key, gets the lease.
+spec fn is_repeat(held: Lease, count: BlockSize, trench: Trench?, or_fewer: Bool) -> Bool {
+  size = held.block.last - held.block.first + 1
+  held.trench == trench and (size == count or (or_fewer and held.short_of == some(count)))
 }
 
 // Whether a block of `count` numbers fits anywhere in the trench's ranges, or in the main sequence.
@@ -436,6 +469,7 @@ pub fn Ledger.acknowledge(edit self, tablet: Tablet, key: Key) -> Lease {
       and result.is_acknowledged
       and result.block == held.block
       and result.trench == held.trench
+      and result.short_of == held.short_of
       and result.returned == held.returned
   }
 

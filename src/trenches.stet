@@ -99,6 +99,18 @@ pub fn lowest_with_room(ranges: Ranges, trench: Trench, count: BlockSize) -> Tre
 
 // Returns the trench's range that has the most left, and the lowest on a tie, unless all are empty.
 pub fn with_most_left(ranges: Ranges, trench: Trench) -> TrenchRange? {
+  claim if result is some(found) { found.can_offer(trench, 1) }
+  claim if are_apart(ranges) and result is some(found) { ranges.row(found.range.last) == result }
+  claim if are_apart(ranges) {
+    every key: Number {
+      if ranges.row(key) is some(kept) and kept.can_offer(trench, 1) {
+        result is some(found)
+          and kept.left() <= found.left()
+          and (kept.left() < found.left() or found.range.last <= key)
+      }
+    }
+  }
+
   var best: TrenchRange? = none
   for row in ranges.all_with_key(by => by.trench, trench) {
     if row.value().left() > (best?.left() else 0) { best = row.value() }
