@@ -103,10 +103,9 @@ pub fn with_most_left(ranges: Ranges, trench: Trench) -> TrenchRange? {
   claim if are_apart(ranges) and result is some(found) { ranges.row(found.range.last) == result }
   claim if are_apart(ranges) {
     every key: Number {
-      if ranges.row(key) is some(kept) and kept.can_offer(trench, 1) {
-        result is some(found)
-          and kept.left() <= found.left()
-          and (kept.left() < found.left() or found.range.last <= key)
+      if ranges.row(key) is some(kept) and kept.trench == trench {
+        kept.left() <= (result?.left() else 0)
+          and if result is some(found) and kept.left() == found.left() { found.range.last <= key }
       }
     }
   }
