@@ -30,6 +30,7 @@ Rules 1, 3 and 11 to 13 rest on a disk that keeps what it has saved (README.md, 
 - The server takes about five connections for each MB of its memory, or fewer if it's short of file descriptors. The next gets `ERR try_again`.
 - Returning numbers doesn't acknowledge a lease, and returned leases still count toward the quota.
 - A repeated request is answered even at the quota, or after the main sequence or its trench has run out.
+- A request for a lease's own size and trench is a repeat with or without `or-fewer`, whichever way it was first sent.
 - The main sequence's next number is the one after its last block, or the one that `begin` or `start-at` last gave. It can be inside a trench's range, and a refused request doesn't move it.
 - A trench whose ranges have nothing left is still known, so it gets `ERR exhausted` and not `ERR no_trench`.
 - If a new range overlaps several others, `trench` names the lowest. If it also starts below the main sequence's next number, the message gives that too.

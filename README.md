@@ -47,13 +47,16 @@ The last prints `trench T3 has 300-399, with 100 left`. Then serve again, and an
 | `REQUEST tue-1 20 T3` | `OK tue-1 300-319 offered none T3` |
 | `REQUEST tue-2 60` | `OK tue-2 400-459 offered none` |
 | `TRENCHES` | `OK 3 end`, `T1 100-199 100`, `T2 200-299 100` and `T3 300-399 80` |
+| `REQUEST tue-3 90 T3` | `ERR exhausted` |
+| `REQUEST tue-3 90 T3 or-fewer` | `OK tue-3 320-399 offered none T3` |
 
 A request with no trench uses the **main sequence,** which steps over the ranges. Here its next number was 51, and 60 numbers didn't fit below 100. So 51-99 are never issued.
 
 - **A name** follows the rules for a key, and a range those for RETURN. If a name looks like one of the program's options, put `--` before it.
 - **If a trench runs short,** give it another range, such as `trench T3 1300-1399`. A block comes from the lowest of its ranges that has enough left, and never spans two. A remainder stays for a smaller request.
+- **To take what a trench has left,** add `or-fewer`. If none of its ranges has enough, the tablet gets all that's left of the one with the most, or the lowest on a tie. So read the block's size from the reply. The word only counts after a trench: `REQUEST a 5 or-fewer` names a trench called `or-fewer`.
 - **A range is never resized or removed.** A new one is refused, with exit code 2, if it overlaps another or starts below the main sequence's next number. Giving a trench a range that it already has changes nothing, and prints what's left.
-- **A ledger from an earlier version** opens with no trenches. Once it has a range, that version refuses to open it.
+- **A ledger from an earlier version** opens as it was. Once it has a range, a version without trenches refuses to open it. Once a lease has fewer numbers than were asked for, so does a version without `or-fewer`.
 
 ### After a restore
 A restored copy may have forgotten leases in any trench, and any range that was set aside since. Choose a number well above any that a tablet could hold, **in any trench** or in the main sequence, and no lower than any that you've given `start-at` before. Here it's 1000. Before you serve:
@@ -103,12 +106,13 @@ A command is a line of words, at most 256 bytes long, and ends with LF or CR LF.
 | `HELLO token` | `OK name` | Says which tablet this is |
 | `REQUEST key count` | `OK lease` | Leases the main sequence's next 1 to 1,000 numbers that are consecutive and outside every range. A repeat gets the original lease as it stands now |
 | `REQUEST key count trench` | `OK lease` | Does the same from that trench's ranges, and doesn't move the main sequence |
+| `REQUEST key count trench or-fewer` | `OK lease` | Does the same, but if none of the trench's ranges has enough, leases all that's left of the one with the most |
 | `ACK key` | `OK lease` | Records that the block arrived |
 | `RETURN key first-last` | `OK lease` | Records that these numbers won't be used. For one number, write `7-7` |
 | `LIST` or `LIST key` | `OK n end` or `OK n more`, and then n leases, one on each line | Lists up to 100 of the tablet's leases, in the ASCII order of their keys. After `more`, send the last key for the next page |
 | `TRENCHES` or `TRENCHES number` | `OK n end` or `OK n more`, and then n lines such as `T3 300-399 80` | Lists up to 100 ranges in numerical order, each with its trench and how many numbers it has left. With a number, it lists those that start above it. After `more`, send the last range's first number |
 
-A **key** is the tablet's own name for a request: 1 to 64 letters, digits, `-`, `_` or `.`. Save it before you send it, and never use it for another request. A UUID will do. Every command after HELLO is safe to send again, so if no reply comes, reconnect and repeat it.
+A **key** is the tablet's own name for a request: 1 to 64 letters, digits, `-`, `_` or `.`. Save it before you send it, and never use it for another request. A UUID will do. Every command after HELLO is safe to send again, so if no reply comes, reconnect and repeat it. That includes an `or-fewer` request that got fewer. To any other request with its key, that lease is as if the tablet had asked for as many as it got.
 
 A **lease** is four words: its key, its block, its standing, and the ranges that were returned, as in `7-7,31-50` or `none`. A trench's lease has the trench as a fifth word. The standing is `offered`, then `acknowledged`, or `returned` once the whole block has been. Leases never expire. A tablet may use its numbers as soon as they're offered, and may return them without acknowledging first.
 
@@ -120,7 +124,7 @@ A **lease** is four words: its key, its block, its standing, and the ranges that
 | `ERR no_lease` | This tablet has no lease with that key |
 | `ERR outside_block` | Some of the numbers aren't in that lease, so none were returned |
 | `ERR over_quota` | The tablet has had 10,000 leases, counting those for every trench |
-| `ERR exhausted` | None of the trench's ranges has enough left, or the main sequence's block would go past 999,999,999 |
+| `ERR exhausted` | None of the trench's ranges has enough left (with `or-fewer`, any left), or the main sequence's block would go past 999,999,999 |
 | `ERR unauthorized` | The first line wasn't HELLO with a known token |
 | `ERR bad_command` | The line isn't a command |
 | `ERR try_again` | The server is busy, is stopping or can't save. The command may have taken effect, so repeat it later |
@@ -135,13 +139,15 @@ The proofs assume that the libraries which store the ledger and check tokens wor
 - A trench's numbers are only in leases for that trench, and each of those leases lies within one of its ranges.
 - Once `start-at N` has succeeded, no new lease has a number below N.
 - No two ranges overlap. A range is never resized, removed or given to another trench, and never gets numbers back.
-- A lease is never removed, and keeps its tablet, its key, its block, its trench, its acknowledgment and every number that was returned.
+- A lease is never removed, and keeps its tablet, its key, its block, its trench, the count that was asked for, its acknowledgment and every number that was returned.
 - A ledger that was begun stays begun, and its main sequence's next number never goes back.
 - A lease's returned ranges are inside its block and in order, and no two overlap or touch.
 
 **Of each command:**
-- A repeated request gets its lease as it stands, and changes nothing. It's refused only if its count or its trench differs. A new one gets as many numbers as it asked for, and is refused only if its trench is unknown, the tablet's quota has run out or the block fits nowhere, with the reasons in that order.
-- A trench's block is the next numbers of the lowest of its ranges that has enough left, and moves no other range and not the main sequence. Any other block is the lowest that fits outside every range, from the main sequence's next number on, and changes no range.
+- A repeated request gets its lease as it stands, and changes nothing. That holds however few numbers it got. A request with a key that's in use succeeds exactly when it has the lease's trench, and its count is the lease's size or, with `or-fewer`, the count that was first asked for.
+- A new request is refused only if its trench is unknown, the tablet's quota has run out or the block fits nowhere, with the reasons in that order. With `or-fewer`, it's told `exhausted` only if the trench has no number left.
+- A new lease never has more numbers than were asked for. It has fewer only with `or-fewer`, when none of the trench's ranges had enough. It then has all that was left of the range with the most, or the lowest on a tie.
+- A trench's block is the next numbers of the lowest of its ranges that has room for it, and moves no other range and not the main sequence. Any other block is the lowest that fits outside every range, from the main sequence's next number on, and changes no range.
 - A return succeeds exactly when all of its numbers are in that tablet's lease with that key. It adds just those numbers to the ones that were returned. An acknowledgment succeeds exactly when the tablet has that lease, and changes nothing else in it.
 - A request, an acknowledgment or a return changes no other lease, and changes nothing if the ledger refuses it. The reason for that refusal depends only on the tablet's own leases, on whether the trench is known and on whether the numbers have run out. An acknowledgment or a return changes no range.
 - A lease's standing is `returned` exactly when every number in its block has been. Otherwise it's `acknowledged` if the tablet has acknowledged it, and `offered` if not.
@@ -171,7 +177,7 @@ Before each save, the server also checks that a new lease has only fresh numbers
 - That the check before listening finds every token in TABLETS, so that each can sign in if the server is listening, and that its message shows none of them.
 - That commands which arrive together all count, that `begin`, `start-at` and `trench` get what was typed, and that `serve` refuses a folder with no ledger.
 - The count of numbers left that's shown for a range, which ranges `start-at` prints, and the reasons that a refused `trench` gives.
-- That a ledger from before trenches opens, that the steps after a restore work, and that the built program copes with 2,000 ranges.
+- That a ledger from before trenches or `or-fewer` opens, that the steps after a restore work, and that the built program copes with 2,000 ranges, even in one trench.
 - The exit codes and messages, and that a `begin` which is interrupted, or races with another, begins the ledger at most once.
 - The 256 bytes and the 30 seconds for a line, and the silent minute.
 - That clients who don't read their lists can't run the server out of memory. It's proved that memory is set aside before each page unless its returned ranges were counted as 1,000 or fewer. It's only tested that the count is right and the memory is enough: the built server gets 64 MB, and 100 such clients ask for the largest pages.
