@@ -112,6 +112,24 @@ pub fn with_most_left(ranges: Ranges, trench: Trench) -> TrenchRange? {
 
   var best: TrenchRange? = none
   for row in ranges.all_with_key(by => by.trench, trench) {
+    // The ranges come in order, so on a tie the one that's already been found is the lower.
+    invariant if are_apart(ranges) and best is some(found) {
+      every key: Number {
+        if _rest.rows_left().has(key) { found.range.last < key }
+      }
+    }
+
+    invariant if are_apart(ranges) {
+      every key: Number {
+        if ranges.row(key) is some(kept)
+            and kept.trench == trench
+            and not _rest.rows_left().has(key) {
+          kept.left() <= (best?.left() else 0)
+            and if best is some(found) and kept.left() == found.left() { found.range.last <= key }
+        }
+      }
+    }
+
     if row.value().left() > (best?.left() else 0) { best = row.value() }
   }
 
