@@ -132,10 +132,15 @@ A **lease** is four words: its key, its block, its standing, and the ranges that
 If several apply to a REQUEST, it gets the first in the table. The server hangs up after the last three, and on a tablet that's silent for a minute.
 
 ## What's proved
-The proofs assume that the libraries which store the ledger and check tokens work as they say, and that the disk keeps what it has saved. Many also assume that the ledger began empty and was only changed by this program's commands. They start from a command that has been parsed, and stop at the lease or the page that's turned into its reply.
+The proofs have these limits:
+- They assume that the disk keeps what it has saved, so they don't cover the leases that a restored or damaged ledger has lost. Many also assume that the ledger began empty and was only changed by this program.
+- They trust the libraries that store the ledger and check tokens.
+- They don't cover reading a command from its text, or wording and sending its reply.
+- Where they say when a command succeeds or is refused, that's the ledger's decision. Any command can still fail if the server is busy or can't save. That a tablet gets an answer at all, and that a refusal is the ledger's own, are only tested.
 
-**Of every change that the program can save,** including any that's added later:
-- No number is in two leases, whichever trenches they're for, and whether or not they were acknowledged or returned. A new lease has only numbers above all that were offered before from its range, or from the main sequence if it has no trench.
+**Of every change that the program can save:**
+- No number is in two leases, whichever trenches they're for, and whether or not they were acknowledged or returned.
+- Blocks go out in rising order, within each range and within the main sequence.
 - A trench's numbers are only in leases for that trench, and each of those leases lies within one of its ranges.
 - Once `start-at N` has succeeded, no new lease has a number below N.
 - No two ranges overlap. A range is never resized, removed or given to another trench, and never gets numbers back.
@@ -144,25 +149,29 @@ The proofs assume that the libraries which store the ledger and check tokens wor
 - A lease's returned ranges are inside its block and in order, and no two overlap or touch.
 
 **Of each command:**
-- A repeated request gets its lease as it stands, and changes nothing. That holds however few numbers it got. A request with a key that's in use succeeds exactly when it has the lease's trench, and its count is the lease's size or, with `or-fewer`, the count that was first asked for.
+- A repeated request gets its lease as it stands, and changes nothing, even if it got fewer numbers than it asked for.
+- A request counts as a repeat if it has the lease's key, trench and size. With `or-fewer`, the count that was first asked for will do in place of the size. Any other request with that key is refused.
 - A new request is refused only if its trench is unknown, the tablet's quota has run out or the block fits nowhere, with the reasons in that order. With `or-fewer`, it's told `exhausted` only if the trench has no number left.
 - A new lease never has more numbers than were asked for. It has fewer only with `or-fewer`, when none of the trench's ranges had enough. It then has all that was left of the range with the most, or the lowest on a tie.
-- A trench's block is the next numbers of the lowest of its ranges that has room for it, and moves no other range and not the main sequence. Any other block is the lowest that fits outside every range, from the main sequence's next number on, and changes no range.
+- A trench's block is the next numbers in the lowest of its ranges that has room for that block. The other ranges and the main sequence stay as they were.
+- A block with no trench is the lowest that fits outside every range, from the main sequence's next number on. The ranges stay as they were.
 - A return succeeds exactly when all of its numbers are in that tablet's lease with that key. It adds just those numbers to the ones that were returned. An acknowledgment succeeds exactly when the tablet has that lease, and changes nothing else in it.
-- A request, an acknowledgment or a return changes no other lease, and changes nothing if the ledger refuses it. The reason for that refusal depends only on the tablet's own leases, on whether the trench is known and on whether the numbers have run out. An acknowledgment or a return changes no range.
+- A request, an acknowledgment or a return changes no other lease, and changes nothing if the ledger refuses it. An acknowledgment or a return changes no range.
+- The reason for a refusal depends only on the tablet's own leases, on whether the trench is known and on whether the numbers have run out. But a tablet can tell from its own blocks, and from TRENCHES, how many numbers went to others or were skipped.
 - A lease's standing is `returned` exactly when every number in its block has been. Otherwise it's `acknowledged` if the tablet has acknowledged it, and `offered` if not.
 - A list has only the tablet's own leases, as they stand, in order and once each. It leaves none out: any that follows the given key is on the page or comes after it. It says `more` exactly when there are more, and then has 100.
 - TRENCHES has the same guarantees for the ranges that start above the given number, in numerical order.
-- `trench` succeeds exactly when the ledger has been begun, and either the trench has that very range, or the range overlaps none and doesn't start below the main sequence's next number. In the second case it adds that range with all of its numbers left. It changes nothing else, and prints the ledger's answer only once the store says that it has saved a change.
+- On a ledger that has been begun, `trench` adds a range exactly when it overlaps no other and doesn't start below the main sequence's next number. All of its numbers are then left, and nothing else changes. If the trench already has that very range, it succeeds and changes nothing. In any other case it's refused.
 - `begin` succeeds exactly when the ledger hasn't been begun, and then sets its first number. Otherwise it changes nothing. No other command begins a ledger.
-- `start-at` succeeds exactly when the ledger has been begun and wouldn't go back. It then sets the main sequence's next number, and each range loses just the numbers that it had left below that. It never changes a lease. It prints its success only after that, and once the store says that it has saved a change.
+- `start-at` succeeds exactly when the ledger has been begun and wouldn't go back. It then sets the main sequence's next number, and each range loses just the numbers that it had left below that. It never changes a lease.
+- `trench` and `start-at` report success only once the ledger has accepted them and a change has been saved.
 
 **Of a connection:**
-- A command is put to the ledger just as it was parsed, and in a name that the token check gave on that connection. No tablet can run `begin`, `start-at` or `trench`.
-- The OK for a request, an acknowledgment or a return is made from the ledger's own answer, and only once the store says that it has saved a change, or already has the lease like that. It's only tested that the change is the one which gave that answer, and that a refusal comes from the real ledger.
-- LIST and TRENCHES are answered from the ledger that the store says it has saved.
+- A command reaches the ledger unaltered, for the tablet that the token check named on that connection. No tablet can run `begin`, `start-at` or `trench`.
+- The OK for a request, an acknowledgment or a return shows the lease that the ledger gave. It comes only once a change has been saved, or if the lease was already saved like that.
+- LIST and TRENCHES are answered from the saved ledger.
 
-Blocks go out in order, so a tablet can tell from its own blocks, and from TRENCHES, how many numbers went to others or were skipped.
+Where a success waits for a change to be saved, it's only tested that the change is that command's own.
 
 ## What's checked as it runs
 Before it listens, the server checks that each token would fit in a HELLO and be read back from it.
