@@ -23,3 +23,25 @@ Each of these was seen. None counts as a bug, since it's documented or could fai
 The owner has already accepted these two, and they're still as README.md says:
 - **A ledger that loses its end after a kill, or is an older copy, offers numbers again.** With its file cut in half, a ledger of 300 leases opened with 141 and offered 1411-1420 a second time.
 - **One tablet can take every connection.** Another then got `ERR try_again`. Silent strangers didn't keep it out.
+
+## 2027-01-06, at 801fcb4
+**No bug found.** The code is the same as above, so this looked where that review didn't.
+
+### What was tried
+All of it ran on the build from `stet release`, with real sockets and files. A real power cut wasn't tried.
+- **Failing system calls.** About 3,600 runs of `serve`, `begin`, `start-at` and `trench` on a ledger with leases, each aiming an I/O error, a full disk, a kill or Ctrl-C at a different call. No lease that had been answered was lost, and no skip or range was half saved.
+- **A disk that fails, stalls or recovers.** Repeats and LIST were answered through 70 s of failed writes or syncs, during a sync of 20 s, and when the log couldn't be written. Once there was room again, new requests worked without a restart.
+- **Kills while the store rewrites its file.** None of 150 lost a lease or a return. With either file then removed or emptied, the ledger was whole or was refused.
+- **Damage at every byte.** 35,000 copies, after a stop or a kill, had a bit flipped, the end cut off or 512 bytes zeroed. All matched README.md's table, and its advice for a ledger that's cut short worked. A refused ledger stayed refused on later tries, and a copy could be restored over a newer folder.
+- **Older versions.** The builds from before trenches and before `or-fewer` opened or refused a newer ledger as README.md says, and their refusals lost nothing.
+- **Paths and arguments.** A ledger inside another, one among other files, `..` through a link, a path that isn't UTF-8, and numbers such as `1,000` and `0x10000`.
+- **Rude clients.** 3,000 connections were reset just after a REQUEST, and each repeat got the one right block. Eight that sent commands without a pause didn't hold up another tablet.
+
+### For the owner to decide
+The six questions above are still open. These were seen too. None counts as a bug, since each needs an operator's slip or choice.
+
+7. **Should README.md warn against forcing an older version to start?** A tablet leased 1-10 from `T1 1-100`. The build from before trenches (8b4d73f) refused that ledger, but said "To start this one and lose the data, add the line go-back:… to state.through". After that was done and it had run, today's build offered 1-10 to another tablet, while still listing the first one's lease. Neither the message nor README.md says that numbers would go out twice, or to run `start-at`.
+8. **Should README.md warn against serving a copy beside the original,** as on a spare laptop? Both servers offered 1-5, to different tablets, and neither noticed. It only warns about restoring a copy.
+9. **Should `serve` refuse a short token?** With the token `4821`, it logged a warning and served. A local stranger guessed it in half a second, since wrong tries weren't slowed, and returned that tablet's numbers. The tokens that README.md shows how to make are safe from this.
+10. **Should TABLETS guard against a name and token that are swapped?** With `{"north tablet":"SECRET"}`, `serve` stopped and printed "the token of SECRET has to be one word". With `SECRET:north`, it warned and served, and `HELLO north` got `OK SECRET`.
+11. **Should `serve` warn when a name that has leases is gone from TABLETS?** After `south` was retyped as `South`, with the same token, a repeat of `REQUEST a 5` got 6-10 in place of 1-5. README.md does say that leases belong to the name.
