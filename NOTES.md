@@ -1,7 +1,7 @@
 # Notes
 
 ## Open questions
-**Is it right that a short lease remembers the count that was asked for?** The ticket for `or-fewer` says that the lease is "just as if the tablet had asked for as many numbers as it got". Taken literally, if `REQUEST h 30 T1 or-fewer` got 19 numbers and the reply was lost, sending it again would get `ERR key_reused`. That breaks rule 2 and SPEC.md, so that exact repeat gets its lease. All else is as the ticket says: `h 19 T1` gets the lease too, with or without the word, while `h 30 T1` and `h 25 T1 or-fewer` get `ERR key_reused`.
+None.
 
 ## Rules that must always hold
 1. No number is ever in two leases, whichever trenches they're for, even if it was returned, its offer was never acknowledged, or the server restarted.
@@ -30,6 +30,7 @@ Rules 1, 3 and 11 to 13 rest on a disk that keeps what it has saved (README.md, 
 - The server takes about five connections for each MB of its memory, or fewer if it's short of file descriptors. The next gets `ERR try_again`.
 - Returning numbers doesn't acknowledge a lease, and returned leases still count toward the quota.
 - A repeated request is answered even at the quota, or after the main sequence or its trench has run out.
+- A short lease remembers the count that was asked for. If `REQUEST h 30 T1 or-fewer` got 19 numbers, that very request gets its lease again, while `h 30 T1` and `h 25 T1 or-fewer` get `ERR key_reused`.
 - A request for a lease's own size and trench is a repeat with or without `or-fewer`, whichever way it was first sent.
 - The main sequence's next number is the one after its last block, or the one that `begin` or `start-at` last gave. It can be inside a trench's range, and a refused request doesn't move it.
 - A trench whose ranges have nothing left is still known, so it gets `ERR exhausted` and not `ERR no_trench`.
