@@ -227,6 +227,24 @@ fn serve_with(setting: Str) -> scenarios.HostProcess {
   server
 }
 
+// The server has to exit with 2 before it listens. Returns all that it logged.
+fn refusal_with(setting: Str) -> Text {
+  server = serve_with(setting)
+  expect server.stdout() == "" and server.exit_code() == some(2)
+  server.stderr()
+}
+
+const token_a = "a".repeat(32)
+
+test "a name and a token that are swapped are refused, and neither is shown" {
+  with_empty_disk(() => {
+    _ = output_of("begin 1")
+    message = refusal_with("\{\"north tablet\":\"{token_a}\"}")
+    expect not message.contains(token_a) and not message.contains("north")
+    expect message.contains("entry 1")
+  })
+}
+
 test "the server doesn't start with a token that has a space or is over 250 bytes" {
   with_empty_disk(() => {
     expect run_command("--ledger ledger begin 1").exit_code == 0
