@@ -311,8 +311,17 @@ table Length  | bytes: Int {
   huge        | 20_000
 }
 
+// The last is what a name looks like when it has been swapped with its token.
+table Name | spelling: Str {
+  north    | "north"
+  capital  | "North"
+  spaced   | "north tablet"
+  south    | "south"
+  secret   | "qqqqqqqqqqqqqqqqqqqqqqqqqqqqqqqq"
+}
+
 type Where = first | middle | last
-data DrawnToken { owner: Caller, length: Length, marks: Marks, at: Where }
+data DrawnToken { owner: Name, length: Length, marks: Marks, at: Where }
 type DrawnTokens = List<DrawnToken> where 1 <= it.size <= 3
 
 // Each token has its own index in it, so that no two are alike.
@@ -326,37 +335,58 @@ fn DrawnToken.text(self, index: Int) -> Text {
   }
 }
 
-fn setting_for(drawn: [DrawnToken], prefers_json: Bool) -> Text {
-  pairs = List.filled_by(drawn.size, i => (drawn[i].text(i), Text(drawn[i].owner.name)))
-  needs_json = drawn.any(token => token.marks.has(:comma) or token.marks.has(:quote))
-  if prefers_json or needs_json { return " {json.encode(Map.of_pairs(pairs))}\n" }
-  pairs.map(((token, name)) => "{name}:{token}").join(",")
+data Pair { name: Text, token: Text }
+
+fn setting_for(pairs: [Pair], prefers_json: Bool) -> Text {
+  if prefers_json or pairs.any(pair => pair.token.has(',') or pair.token.has('"')) {
+    return " {json.encode(Map.of(pairs, pair => (pair.token, pair.name)))}\n"
+  }
+
+  pairs.map(pair => "{pair.name}:{pair.token}").join(",")
 }
 
-test "either every token signs in, or the server names a tablet whose token couldn't, and stops" (
+fn unfit_token_message(place: Int) -> Text {
+  "error: TABLETS: the token of entry {place} has to be one word, with no spaces, of at most 250 "
+    + "bytes\n"
+}
+
+// Returns each message that the server could rightly stop with. They're made from places alone, so
+// a log that's equal to one of them shows no name and no token.
+fn right_refusals(pairs: [Pair]) -> List<Text> {
+  var messages = List<Text>()
+  for i, pair in pairs {
+    if pair.token.size > 250 or pair.token.has(' ') or pair.token.has('\t') {
+      messages.push(unfit_token_message(i + 1))
+    }
+  }
+
+  messages
+}
+
+fn expect_sign_ins_or_refusal(pairs: [Pair], prefers_json: Bool) {
+  with_empty_disk(() => {
+    _ = output_of("begin 1")
+    setting = setting_for(pairs, prefers_json)
+    refusals = right_refusals(pairs)
+    if refusals.is_empty() {
+      server = serve_with(setting)
+      for i, pair in pairs {
+        expect send("tablet-{i}", "HELLO {pair.token}") == "OK {pair.name}"
+        expect not server.stderr().contains(pair.name) and not server.stderr().contains("qq")
+      }
+    } else {
+      expect refusals.has(refusal_with(setting))
+    }
+  })
+}
+
+test "either every token signs in, or the server gives only a faulty entry's place, and stops" (
   drawn: DrawnTokens,
   prefers_json: Bool,
 ) {
-  with_empty_disk(() => {
-    expect run_command("--ledger ledger begin 1").exit_code == 0
-    server = serve_with(setting_for(drawn, prefers_json))
-    expect not server.stderr().contains("qq")
-    unfit = drawn.filter(
-      token => token.length.bytes > 250 or token.marks.has(:space) or token.marks.has(:tab)
-    )
-
-    if server.stdout().contains("listening") {
-      for i, token in drawn {
-        expect send("tablet-{i}", "HELLO {token.text(i)}") == "OK {token.owner.name}"
-      }
-    } else {
-      expect server.exit_code() == some(2) and server.stderr().contains("250 bytes")
-      named = Caller.all.filter(caller => server.stderr().contains(caller.name))
-      expect named.size == 1 and unfit.any(token => token.owner == named[0])
-    }
-
-    expect server.stdout().contains("listening") == unfit.is_empty()
-  })
+  pairs =
+    List.filled_by(drawn.size, i => Pair { name: drawn[i].owner.spelling, token: drawn[i].text(i) })
+  expect_sign_ins_or_refusal(pairs, prefers_json)
 }
 
 // ## Starting a ledger
