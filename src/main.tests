@@ -251,8 +251,10 @@ test "the server doesn't start with a token that has a space or is over 250 byte
     token = each("red barrow seven trowels", "q".repeat(251)[..], "é".repeat(126)[..])
     server = serve_with("north:{token},south:the-token-of-south")
     expect server.stdout() == "" and server.exit_code() == some(2)
-    expect server.stderr().contains("north") and server.stderr().contains("250 bytes")
-    for part in ["barrow", "qq", "é", "the-token-of"] { expect not server.stderr().contains(part) }
+    expect server.stderr().contains("entry 1") and server.stderr().contains("250 bytes")
+    for part in ["north", "barrow", "qq", "é", "the-token-of"] {
+      expect not server.stderr().contains(part)
+    }
   })
 }
 
@@ -280,10 +282,12 @@ test "a malformed setting is refused without showing a token" {
         `{"red barrow": "north", "red barrow": "south"}`,
         "red barrow",
         "north:red,barrow seven",
+        "barrow,north:red barrow",
       )
     )
     expect server.exit_code() == some(2) and server.stdout() == ""
     expect server.stderr().contains("TABLETS") and not server.stderr().contains("barrow")
+    expect server.stderr().contains("name:token pairs")
   })
 }
 

@@ -4,15 +4,16 @@ import settings
 import server/config
 import ./talk
 
-// Fails unless every token can sign in.
+// Fails unless every token can sign in. A refusal gives only the entry's place, since a name that
+// has been swapped with its token is the secret.
 pub fn read_tokens() -> config.Tokens {
   // The library keeps only hashes, so this looks at the setting's own text. It does that first,
-  // since the library refuses some of these tokens too, without saying whose they are.
+  // since the library refuses some of these tokens too, without saying which.
   if settings.secret("TABLETS") is some(setting) {
-    for entry in entries_in(setting.expose()) {
+    for index, entry in entries_in(setting.expose()) {
       if not talk.can_send_token(entry.token) {
         rule: LogLine = "one word, with no spaces, of at most {talk.max_token_size} bytes"
-        fail config.invalid("TABLETS", "the token of {entry.name} has to be {rule}")
+        fail config.invalid("TABLETS", "the token of entry {index + 1} has to be {rule}")
       }
     }
   }
@@ -22,8 +23,8 @@ pub fn read_tokens() -> config.Tokens {
 
 data Entry { name: Text, token: Text }
 
-// Reads either `name:token,name:token` or `{"token":"name"}`. What's malformed is left out, for the
-// library to refuse. Broken JSON mustn't be read as pairs, since a token would pass for a name.
+// Reads either `name:token,name:token` or `{"token":"name"}`. A setting that's malformed has no
+// entries to count, and is left for the library to refuse.
 fn entries_in(setting: Str) -> List<Entry> {
   (first_name, _) = setting.cut(':')
   if first_name.has('{') or first_name.has('"') {
@@ -31,8 +32,11 @@ fn entries_in(setting: Str) -> List<Entry> {
     return names.map((token, name) => Entry { name, token })
   }
 
-  setting.split(',').filter_map(pair => {
+  var entries = List<Entry>()
+  for pair in setting.split(',') {
     (name, token) = pair.cut(':')
-    Entry { name, token: try token }
-  })
+    entries.push(Entry { name, token: token else return [] })
+  }
+
+  entries
 }
