@@ -235,6 +235,8 @@ fn refusal_with(setting: Str) -> Text {
 }
 
 const token_a = "a".repeat(32)
+const token_b = "b".repeat(32)
+const token_c = "c".repeat(32)
 
 test "a name and a token that are swapped are refused, and neither is shown" {
   with_empty_disk(() => {
@@ -728,19 +730,43 @@ fn take_the_last_numbers_after_a_kill() {
   expect send("south", "REQUEST i 3 T2 or-fewer") == "OK i 1303-1304 offered none T2"
 }
 
-test "a dig is numbered by trench" {
+fn number_a_dig_by_trench() {
+  set_three_ranges_aside()
+  lease_from_trenches()
+  return_and_repeat()
+  step_over_the_ranges()
+  give_a_trench_more_after_a_kill()
+  skip_every_trench_ahead()
+  take_what_a_trench_has_left()
+  use_the_short_lease()
+  take_from_the_fullest_range()
+  be_refused_despite_or_fewer()
+  take_the_last_numbers_after_a_kill()
+}
+
+test "a dig is numbered by trench" { with_server(() => number_a_dig_by_trench()) }
+
+test "a tablet that joins the dig needs a name of its own, which may differ only in case" {
   with_server(() => {
-    set_three_ranges_aside()
-    lease_from_trenches()
-    return_and_repeat()
-    step_over_the_ranges()
-    give_a_trench_more_after_a_kill()
-    skip_every_trench_ahead()
-    take_what_a_trench_has_left()
-    use_the_short_lease()
-    take_from_the_fullest_range()
-    be_refused_despite_or_fewer()
-    take_the_last_numbers_after_a_kill()
+    number_a_dig_by_trench()
+    send_sigterm()
+    for setting in [
+      "north:{token_a},south:{token_b},north:{token_c}",
+      "\{\"{token_a}\":\"north\",\"{token_b}\":\"south\",\"{token_c}\":\"north\"}",
+    ] {
+      message = refusal_with(setting)
+      for part in ["entry 1", "entry 3", "its own name"] { expect message.contains(part) }
+      for part in ["north", "south", token_a, token_b, token_c] {
+        expect not message.contains(part)
+      }
+    }
+
+    _ = serve_with("north:{token_c},North:{token_a},south tablet:{token_b}")
+    expect send("c", "HELLO {token_c}") == "OK north"
+    expect send("c", "REQUEST l 5") == "OK l 1201-1205 offered none"
+    expect send("a", "HELLO {token_a}") == "OK North"
+    expect send("a", "REQUEST l 5") == "OK l 1206-1210 offered none"
+    expect send("b", "HELLO {token_b}") == "OK south tablet"
   })
 }
 
