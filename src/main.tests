@@ -356,6 +356,11 @@ fn unfit_token_message(place: Int) -> Text {
     + "bytes\n"
 }
 
+fn repeated_name_message(earlier: Int, later: Int) -> Text {
+  "error: TABLETS: entry {earlier} and entry {later} have the same name, and each tablet needs its "
+    + "own name\n"
+}
+
 // Returns each message that the server could rightly stop with. They're made from places alone, so
 // a log that's equal to one of them shows no name and no token.
 fn right_refusals(pairs: [Pair]) -> List<Text> {
@@ -364,11 +369,16 @@ fn right_refusals(pairs: [Pair]) -> List<Text> {
     if pair.token.size > 250 or pair.token.has(' ') or pair.token.has('\t') {
       messages.push(unfit_token_message(i + 1))
     }
+
+    for j, earlier in pairs[..i] {
+      if earlier.name == pair.name { messages.push(repeated_name_message(j + 1, i + 1)) }
+    }
   }
 
   messages
 }
 
+// If the server listens, each token has to sign in and get numbers that no other token got.
 fn expect_sign_ins_or_refusal(pairs: [Pair], prefers_json: Bool) {
   with_empty_disk(() => {
     _ = output_of("begin 1")
@@ -378,6 +388,7 @@ fn expect_sign_ins_or_refusal(pairs: [Pair], prefers_json: Bool) {
       server = serve_with(setting)
       for i, pair in pairs {
         expect send("tablet-{i}", "HELLO {pair.token}") == "OK {pair.name}"
+        expect block_in(send("tablet-{i}", "REQUEST mon-1 1")) == "{i + 1}-{i + 1}"
         expect not server.stderr().contains(pair.name) and not server.stderr().contains("qq")
       }
     } else {
@@ -392,6 +403,21 @@ test "either every token signs in, or the server gives only a faulty entry's pla
 ) {
   pairs =
     List.filled_by(drawn.size, i => Pair { name: drawn[i].owner.spelling, token: drawn[i].text(i) })
+  expect_sign_ins_or_refusal(pairs, prefers_json)
+}
+
+type Names = List<Name> where 1 <= it.size <= 5
+
+test "either every tablet gets its own numbers, or the server gives two places with one name" (
+  names: Names,
+  prefers_json: Bool,
+) {
+  // The tokens are in falling order, so that a place has to be counted as it's written.
+  pairs = List.filled_by(names.size, i => Pair {
+    name: names[i].spelling,
+    token: "{9 - i}".pad_end(32, 'q'),
+  })
+
   expect_sign_ins_or_refusal(pairs, prefers_json)
 }
 
