@@ -4,24 +4,46 @@ import settings
 import server/config
 import ./talk
 
-// Fails unless every token can sign in. A refusal gives only the entry's place, since a name that
-// has been swapped with its token is the secret.
+// Fails unless each name has just one token, and every token can sign in.
 pub fn read_tokens() -> config.Tokens {
   // The library keeps only hashes, so this looks at the setting's own text. It does that first,
   // since the library refuses some of these tokens too, without saying which.
-  if settings.secret("TABLETS") is some(setting) {
-    for index, entry in entries_in(setting.expose()) {
-      if not talk.can_send_token(entry.token) {
-        rule: LogLine = "one word, with no spaces, of at most {talk.max_token_size} bytes"
-        fail config.invalid("TABLETS", "the token of entry {index + 1} has to be {rule}")
-      }
-    }
+  if settings.secret("TABLETS") is some(setting)
+      and first_flaw(entries_in(setting.expose())) is some(flaw) {
+    fail config.invalid("TABLETS", flaw.message())
   }
 
   config.tokens_from_env("TABLETS")
 }
 
 data Entry { name: Text, token: Text }
+
+// This has only the places of entries, counting from 1. A message mustn't show even a name, since
+// one that has been swapped with its token is the secret.
+type Flaw = unfit_token(place: Int) | repeated_name(earlier: Int, later: Int)
+
+fn Flaw.message(self) -> LogLine {
+  match self {
+    :unfit_token(place) => {
+      rule: LogLine = "one word, with no spaces, of at most {talk.max_token_size} bytes"
+      "the token of entry {place} has to be {rule}"
+    }
+    :repeated_name(earlier, later) =>
+      "entry {earlier} and entry {later} have the same name, and each tablet needs its own name"
+  }
+}
+
+fn first_flaw(entries: [Entry]) -> Flaw? {
+  var places = Map<Text, Int>()
+  for index, entry in entries {
+    place = index + 1
+    if not talk.can_send_token(entry.token) { return :unfit_token(place) }
+    if places.get(entry.name) is some(earlier) { return :repeated_name(earlier, place) }
+    places[entry.name] = place
+  }
+
+  none
+}
 
 // Reads either `name:token,name:token` or `{"token":"name"}`. A setting that's malformed has no
 // entries to count, and is left for the library to refuse.
