@@ -241,7 +241,9 @@ const token_c = "c".repeat(32)
 test "a name and a token that are swapped are refused, and neither is shown" {
   with_empty_disk(() => {
     _ = output_of("begin 1")
-    message = refusal_with("\{\"north tablet\":\"{token_a}\"}")
+    message = refusal_with(
+      each("\{\"north tablet\":\"{token_a}\"}", "\{\"north\":\"{token_a}\"}", "{token_a}:north")
+    )
     expect not message.contains(token_a) and not message.contains("north")
     expect message.contains("entry 1")
   })
@@ -257,6 +259,28 @@ test "the server doesn't start with a token that has a space or is over 250 byte
     for part in ["north", "barrow", "qq", "é", "the-token-of"] {
       expect not server.stderr().contains(part)
     }
+  })
+}
+
+test "the server doesn't start with a token of under 16 bytes, and gives both limits" {
+  with_empty_disk(() => {
+    _ = output_of("begin 1")
+    token = each("4821", "q".repeat(15)[..], "q".repeat(251)[..])
+    message = refusal_with("south:{token_b},north:{token}")
+    for part in ["entry 2", "one word of 16 to 250 bytes", "right way round"] {
+      expect message.contains(part)
+    }
+
+    for part in ["north", "south", token, token_b] { expect not message.contains(part) }
+  })
+}
+
+test "a token of 16 bytes signs in, even if that's only 8 letters" {
+  with_empty_disk(() => {
+    _ = output_of("begin 1")
+    token = each("q".repeat(16), "é".repeat(8))
+    _ = serve_with("south:{token_b},north:{token}")
+    expect send("north", "HELLO {token}") == "OK north"
   })
 }
 
