@@ -334,6 +334,9 @@ type Marks = List<Mark> where it.size <= 2
 
 // The last is more than the library that reads TABLETS would take.
 table Length  | bytes: Int {
+  tiny        | 6
+  too_short   | 15
+  shortest    | 16
   short       | 20
   under_limit | 249
   limit       | 250
@@ -376,8 +379,8 @@ fn setting_for(pairs: [Pair], prefers_json: Bool) -> Text {
 }
 
 fn unfit_token_message(place: Int) -> Text {
-  "error: TABLETS: the token of entry {place} has to be one word, with no spaces, of at most 250 "
-    + "bytes\n"
+  "error: TABLETS: the token of entry {place} has to be one word of 16 to 250 bytes. Check that "
+    + "name and token are the right way round\n"
 }
 
 fn repeated_name_message(earlier: Int, later: Int) -> Text {
@@ -390,7 +393,10 @@ fn repeated_name_message(earlier: Int, later: Int) -> Text {
 fn right_refusals(pairs: [Pair]) -> List<Text> {
   var messages = List<Text>()
   for i, pair in pairs {
-    if pair.token.size > 250 or pair.token.has(' ') or pair.token.has('\t') {
+    if pair.token.size < 16
+        or pair.token.size > 250
+        or pair.token.has(' ')
+        or pair.token.has('\t') {
       messages.push(unfit_token_message(i + 1))
     }
 
