@@ -13,7 +13,7 @@ None.
 7. A ledger that was begun stays begun, and its main sequence's next number never goes back.
 8. Only `begin` ever begins a ledger, and it never changes one that's there.
 9. If `start-at` says that it succeeded, it was on a ledger that had already been begun.
-10. If the server is listening, each name in TABLETS has exactly one token, and every token can sign in.
+10. If the server is listening, each name in TABLETS has exactly one token, of 16 to 250 bytes, and every token can sign in.
 11. A trench's numbers go out only in leases for that trench, and those leases have no others.
 12. Once `start-at N` has succeeded, no new lease has a number below N.
 13. A trench's range is never resized or removed, and no two ranges overlap. No tablet can set one aside.

@@ -26,7 +26,8 @@ It prints:
     mon-1 1-50 acknowledged 31-50
 
 - **For real tablets,** listen on the site network's address. Tokens aren't encrypted on the way, so use a network that you trust, or a VPN.
-- **To add a tablet or change a token,** change TABLETS and restart. A token has to be one word of at most 250 bytes, so that HELLO can send it. If one isn't, `serve` exits with 2 before it listens, and gives the entry's place, counting from 1. Each tablet needs its own name, and case matters. If one is given twice, `serve` stops in the same way and gives both places. Leases belong to the name, so give a replacement tablet a new name unless it has the old one's records.
+- **To add a tablet or change a token,** change TABLETS and restart. A token has to be one word of 16 to 250 bytes. If one isn't, `serve` exits with 2 before it listens, and gives the entry's place, counting from 1. Each tablet needs its own name, and case matters. If one is given twice, `serve` stops in the same way and gives both places. Leases belong to the name, so give a replacement tablet a new name unless it has the old one's records.
+- **Only a token's length and form are checked.** That can't show that it's random, so make each one as above. Nor can it catch a token that's been swapped with a name of 16 bytes or more, which anyone who knows the name could then sign in with. The name comes first in `name:token`, but last in TABLETS' other form, `{"token":"name"}`.
 - **If a tablet is faulty,** it can take every connection and keep the others out, since one tablet's connections have no limit of their own. It can also use up its quota of leases, and those numbers never go out again. To stop it, take it out of TABLETS and restart.
 - **For several sites,** give each its own ledger and server. A ledger numbers one site.
 - **If some numbers are already used on paper,** give `begin` a higher one, up to 999,999,999. It makes the folder if need be. If the folder has a ledger already, it exits with 2 and changes nothing.

@@ -4,7 +4,9 @@ import settings
 import server/config
 import ./talk
 
-// Fails unless each name has just one token, and every token can sign in.
+const min_token_size = 16  // A shorter one could be guessed.
+
+// Fails unless each name has just one token, which is long enough and can sign in.
 pub fn read_tokens() -> config.Tokens {
   // The library keeps only hashes, so this looks at the setting's own text. It does that first,
   // since the library refuses some of these tokens too, without saying which.
@@ -25,8 +27,9 @@ type Flaw = unfit_token(place: Int) | repeated_name(earlier: Int, later: Int)
 fn Flaw.message(self) -> LogLine {
   match self {
     :unfit_token(place) => {
-      rule: LogLine = "one word, with no spaces, of at most {talk.max_token_size} bytes"
-      "the token of entry {place} has to be {rule}"
+      rule: LogLine = "one word of {min_token_size} to {talk.max_token_size} bytes"
+      advice: LogLine = "Check that name and token are the right way round"
+      "the token of entry {place} has to be {rule}. {advice}"
     }
     :repeated_name(earlier, later) =>
       "entry {earlier} and entry {later} have the same name, and each tablet needs its own name"
@@ -37,7 +40,10 @@ fn first_flaw(entries: [Entry]) -> Flaw? {
   var places = Map<Text, Int>()
   for index, entry in entries {
     place = index + 1
-    if not talk.can_send_token(entry.token) { return :unfit_token(place) }
+    if entry.token.size < min_token_size or not talk.can_send_token(entry.token) {
+      return :unfit_token(place)
+    }
+
     if places.get(entry.name) is some(earlier) { return :repeated_name(earlier, place) }
     places[entry.name] = place
   }
