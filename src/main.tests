@@ -611,6 +611,18 @@ test "a ledger can skip ahead and keep its leases, but can't go back" {
   })
 }
 
+test "a ledger with no ranges can skip past the last number, and can't come back" {
+  with_empty_disk(() => {
+    _ = refusal_of("begin 1000000000")
+    _ = output_of("begin 1")
+    for _ in 0..2 {
+      expect output_of("start-at 1000000000") == "no new block starts below 1000000000\n"
+    }
+
+    _ = refusal_of("start-at 999999999")
+  })
+}
+
 test "a second process can't use a ledger that's being served" {
   with_server(() => {
     action = each(
@@ -856,6 +868,25 @@ test "on a ledger with ranges, start-at prints each one that lost numbers" {
     power_loss()
     expect output_of("trench T2 200-299") == "trench T2 has 200-299, with 50 left\n"
     expect refusal_of("trench T0 1-99").contains("250")
+  })
+}
+
+test "skipping past the last number gives up all that's left, and keeps the leases" {
+  with_server(() => {
+    while_stopped(() => { _ = output_of("trench TOP 999999990-999999999") })
+    expect send("north", "REQUEST a 5") == "OK a 1-5 offered none"
+    while_stopped(() => {
+      _ = refusal_of("start-at 1000000001")
+      expect output_of("start-at 1000000000") == """
+        no new block starts below 1000000000
+        trench TOP has 999999990-999999999, with 0 left
+
+        """
+    })
+
+    expect send("south", "REQUEST a 1") == "ERR exhausted"
+    expect send("south", "REQUEST a 1 TOP or-fewer") == "ERR exhausted"
+    expect send("north", "REQUEST a 5") == "OK a 1-5 offered none"
   })
 }
 
