@@ -973,11 +973,15 @@ test "a ledger from before trenches opens with none, and can be given the last n
   })
 }
 
+fn ledger_files() -> List<(Text, List<u8>)> {
+  ["state.0", "state.1", "state.end"].map(name => (Text(name), contents("ledger/{name}")))
+}
+
 test "a restored copy carries on as README.md says, and issues none of the forgotten numbers" {
   with_server(() => {
     send_sigterm()
     _ = output_of("trench T1 100-199")
-    old_copy = ["state.0", "state.1", "state.end"].map(name => (name, contents("ledger/{name}")))
+    old_copy = ledger_files()
     _ = output_of("trench T2 200-299")
     start([])
     reconnect()
@@ -995,6 +999,33 @@ test "a restored copy carries on as README.md says, and issues none of the forgo
     expect send("south", "REQUEST a 20 T1") == "OK a 1100-1119 offered none T1"
     expect send("south", "REQUEST b 20 T2") == "ERR exhausted"
     expect send("south", "REQUEST b 20") == "OK b 1000-1019 offered none"
+  })
+}
+
+type Spare = Int where 0 <= it <= 2  // how many numbers there are above the forgotten lease
+
+test "whatever a restored copy has forgotten, skipping to just after it issues none of it again" (
+  count: Count,
+  spare: Spare,
+  is_in_trench: Bool,
+) {
+  with_empty_disk(() => {
+    after = 1_000_000_000 - spare
+    _ = output_of("begin {after - count}")
+    if is_in_trench { _ = output_of("trench TOP {after - count}-999999999") }
+    trench = if is_in_trench { " TOP" } else { "" }
+    old_copy = ledger_files()
+    start([])
+    for tablet in tablet_names { connect(tablet, tablet) }
+    expect block_in(send("north", "REQUEST a {count}{trench}")) == "{after - count}-{after - 1}"
+
+    while_stopped(() => {
+      for (name, bytes) in old_copy { write_file("ledger/{name}", bytes) }
+      _ = output_of("start-at {after}")
+    })
+
+    expect send("south", "REQUEST a 1{trench}")
+      == if spare == 0 { "ERR exhausted" } else { "OK a {after}-{after} offered none{trench}" }
   })
 }
 
