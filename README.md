@@ -31,7 +31,7 @@ It prints:
 - **If a tablet is faulty,** it can take every connection and keep the others out, since one tablet's connections have no limit of their own. It can also use up its quota of leases, and those numbers never go out again. To stop it, take it out of TABLETS and restart.
 - **For several sites,** give each its own ledger and server. A ledger numbers one site.
 - **If some numbers are already used on paper,** give `begin` a higher one, up to 999,999,999. It makes the folder if need be. If the folder has a ledger already, it exits with 2 and changes nothing.
-- **If you restore an old copy of the ledger,** the server can't know what it offered since. Before you serve, run `out/main --ledger ledger start-at N`, with a number well above any that a tablet could hold. It only skips ahead, and never goes back. If the dig has trenches, see "After a restore" below.
+- **If you restore an old copy of the ledger,** the server can't know what it offered since. Before you serve, run `out/main --ledger ledger start-at N`, with a number well above any that a tablet could hold. It only skips ahead, and never goes back. N can be as high as 1000000000, which gives up every number that's left. If the dig has trenches, see "After a restore" below.
 - **If `serve`, `start-at` or `trench` finds no ledger,** it exits with 2 and makes none, so a mistyped path can't start the numbers again. First check the path. If the ledger really is lost and you have no copy, run `begin` with a number well above any that a tablet could hold.
 
 ## Numbering by trench

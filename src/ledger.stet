@@ -3,7 +3,7 @@
 import server/saved_state
 import server/store
 import ./lease { Lease }
-import ./numbers { BlockSize, Key, Number, Range, Tablet, Trench, max_number }
+import ./numbers { BlockSize, Key, NextNumber, Number, Range, Tablet, Trench, max_number }
 import ./refusal { Refusal }
 import ./trenches { Ranges, TrenchRange, are_apart, fits_outside, is_known, is_outside }
 
@@ -186,7 +186,7 @@ pub data Skipped {
 
 // Makes `first` the main sequence's next number, and gives up every number below it that a range
 // has left. Any that this skips are never issued.
-pub fn Ledger.start_at(edit self, first: Number) -> Skipped {
+pub fn Ledger.start_at(edit self, first: NextNumber) -> Skipped {
   // **It succeeds only on a ledger that had been begun,** and never begins one.
   claim if succeeds { old @is_started }
   claim @is_started == old @is_started

@@ -10,7 +10,7 @@ import server/listener
 import server/rules
 import server/saved_state
 import ./ledger { AlreadyBegun, CannotSetAside, CannotSkip, Ledger, Skipped, database }
-import ./numbers { Number, Range, Trench }
+import ./numbers { NextNumber, Number, Range, Trench, max_number }
 import ./protocol { range_text }
 import ./tablets
 import ./talk
@@ -26,7 +26,7 @@ Options is cli.Cli { action as "COMMAND" }
 
 type Action =
   | begin(number: Number)                            // begin a new dig's ledger at this number
-  | start_at(number: Number)                         // skip a ledger ahead to this number
+  | start_at(number: NextNumber)                     // skip a ledger ahead to this number
   | trench(name: cli.AnyText, range: RangeArgument)  // set FIRST-LAST aside for a trench
   | serve(ServeOptions)                              // answer tablets
 
@@ -111,7 +111,7 @@ fn begin(first: Number) {
   Console.line("began a new ledger, and its first block starts at {first}")
 }
 
-fn start_at(first: Number) {
+fn start_at(first: NextNumber) {
   // It reports success only once the ledger has skipped to this number, and the store has saved.
   claim before Console.print(_) {
     (any Ledger.start_at(_, number) returned _ { number == first })
@@ -130,7 +130,7 @@ fn start_at(first: Number) {
   }
 
   database.close()
-  if skipped.has_ranges {
+  if skipped.has_ranges or first > max_number {
     Console.print("no new block starts below {first}")
     for kept in skipped.shortened { Console.print(trench_line(kept)) }
   } else {

@@ -600,7 +600,7 @@ test "a ledger can skip ahead and keep its leases, but can't go back" {
     expect back.exit_code == 2 and back.stderr.contains("already at 51")
     ahead = run_command("--ledger ledger start-at 1000")
     expect ahead.exit_code == 0 and ahead.stdout == "the next block starts at 1000\n"
-    for number in [999, 0, 1_000_000_000] {
+    for number in [999, 0, 1_000_000_001] {
       expect run_command("--ledger ledger start-at {number}").exit_code == 2
     }
 

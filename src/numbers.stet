@@ -6,6 +6,9 @@ pub const max_number = 999_999_999  // Nine digits fit on a bag, and in a tablet
 pub type Number = Int where 1 <= it <= max_number
 pub type BlockSize = Int where 1 <= it <= 1_000
 
+// Where the numbers that are left begin. It's past the last number if there are none.
+pub type NextNumber = Int where 1 <= it <= max_number + 1
+
 // The name that goes with a tablet's token. Its leases belong to that name.
 pub type Tablet = distinct Text
 

@@ -1,6 +1,6 @@
 // The ranges of numbers that are set aside for trenches, and the ways to look one up.
 import server/store
-import ./numbers { BlockSize, Number, Range, Trench }
+import ./numbers { BlockSize, NextNumber, Number, Range, Trench }
 
 // One of a trench's ranges. Its numbers go out from the low end.
 pub data TrenchRange {
@@ -13,7 +13,7 @@ pub data TrenchRange {
 pub fn TrenchRange.left(self) -> Int { @range.last + 1 - @next_number }
 
 // Returns this range once it has given up every number that it has left below `first`.
-pub fn TrenchRange.skipped_to(self, first: Number) -> TrenchRange {
+pub fn TrenchRange.skipped_to(self, first: NextNumber) -> TrenchRange {
   claim result.trench == @trench and result.range == @range
   claim every number in @range.first..=@range.last {
     (number >= result.next_number) == (number >= @next_number and number >= first)
