@@ -1532,6 +1532,43 @@ test "a ledger that's refused as cut short can go on without state.end, by skipp
   })
 }
 
+// ## A ledger that could offer its leased numbers again
+
+// North leased 1-10 from `T1 1-100` under the key a, and returned 6-10. The last version without
+// trenches was then forced to start, by a go-back line. It dropped the range, and kept the lease.
+const ledger_forced_back = embed "../test/forced-back/"
+
+fn expect_not_served(highest: Int, tablets: Str = usual_tablets) {
+  server = start_command("{tablets} --ledger ledger serve --listen 127.0.0.1:8090")
+  _ = server.wait_for_exit(5s)
+  expect server.stdout() == "" and server.exit_code() == some(4)
+  expect server.stderr().contains("the highest is {highest}.")
+  expect server.stderr().contains("run start-at well above any that a tablet could hold")
+}
+
+test "a ledger that an older version was forced onto isn't served until it has skipped its leases" {
+  with_empty_disk(() => {
+    for (name, bytes) in ledger_forced_back { write_file("ledger/{name}", bytes) }
+    for _ in 0..2 { expect_not_served(highest: 10) }
+    expect_not_served(highest: 10, tablets: "TABLETS=south:the-token-of-south")
+
+    expect output_of("trench T1 1-100") == "trench T1 has 1-100, with 100 left\n"
+    expect_not_served(highest: 10)
+    _ = output_of("start-at 10")
+    expect_not_served(highest: 10)
+
+    _ = output_of("start-at 11")
+    start([])
+    for tablet in tablet_names { connect(tablet, tablet) }
+    expect send("south", "REQUEST a 10 T1") == "OK a 11-20 offered none T1"
+    expect send("north", "LIST") == "OK 1 end\na 1-10 offered 6-10"
+    kill()
+    start([])
+    reconnect()
+    expect send("south", "REQUEST b 10") == "OK b 101-110 offered none"
+  })
+}
+
 // ## A plain model
 
 // With so few tablets, keys and numbers, random steps often meet.

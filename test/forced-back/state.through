@@ -1,0 +1,1 @@
+go-back:2521521196
