@@ -7,6 +7,9 @@ import server/scenarios {
   read_file_bytes, remove_file, run_command, send_sigterm, set_disk_fault, start, start_command,
   wait, write_bytes, write_file,
 }
+import server/store
+import ./lease { Lease }
+import ./numbers { Key, Tablet }
 
 with scenarios
 
@@ -1566,6 +1569,107 @@ test "a ledger that an older version was forced onto isn't served until it has s
     start([])
     reconnect()
     expect send("south", "REQUEST b 10") == "OK b 101-110 offered none"
+  })
+}
+
+// This is saved just as a Ledger is, but has no rules. It stands for whatever else may write one.
+data AnyLedger {
+  is_started: Bool = false,
+  next_number: NextNumber = 1,
+  leases: store.Table<(Tablet, Key), Lease> = store.Table(),
+  ranges: trenches.Ranges = store.Table(),
+}
+
+AnyLedger is store.Tables
+
+AnyLedger is saved_state.Stored {
+  fn rules(_before: AnyLedger, _after: AnyLedger, edit _tx: saved_state.Tx) {}
+}
+
+const any_database = saved_state.Database<AnyLedger>.new()
+
+data OldLease { owner: Name, first: Spot, count: Count, pit: Pit?, is_returned: Bool }
+data OldRange { plot: Plot, used: Int where 0 <= it <= 6 }
+
+data OldLedger {
+  next: Spot,
+  leases: List<OldLease> where it.size <= 3,
+  ranges: List<OldRange> where it.size <= 5,
+}
+
+fn span(first: Spot, count: Count) -> Range { Range { first, last: first + count - 1 } }
+
+// Leaves out a range that overlaps an earlier one, since every version has refused those.
+fn OldLedger.kept_ranges(self) -> List<TrenchRange> {
+  var kept = List<TrenchRange>()
+  for drawn in @ranges {
+    range = span(drawn.plot.first, drawn.plot.count)
+    if kept.any(earlier => earlier.range.overlaps(range)) { continue }
+    next_number = range.first + min(drawn.used, drawn.plot.count)
+    kept.push(TrenchRange { trench: Trench(drawn.plot.pit.name), range, next_number })
+  }
+
+  kept
+}
+
+fn OldLedger.save(self) {
+  with saved_state.Store = any_database.open_in("ledger") {
+    any_database.change(rules.no_caller(), (state, _) => {
+      state.is_started = true
+      state.next_number = @next
+      for kept in @kept_ranges() { state.ranges.put(kept.range.last, kept) }
+      for i, drawn in @leases {
+        var held = Lease(span(drawn.first, drawn.count), drawn.pit.map(pit => Trench(pit.name)))
+        if drawn.is_returned { held.return_numbers(held.block) }
+        state.leases.put((Tablet(drawn.owner.spelling), "old-{i}"), held)
+      }
+    })
+
+    any_database.close()
+  }
+}
+
+fn OldLedger.could_offer(self, n: Int) -> Bool {
+  n
+    >= (@kept_ranges().first_where(kept => kept.range.first <= n <= kept.range.last)?.next_number
+      else @next)
+}
+
+// Leases one number at a time, until no trench has any and the main sequence is past every Plot.
+fn lease_all_that_is_left() -> List<Int> {
+  var offered = List<Int>()
+  for source in ["t1", "t2", ""] {
+    for _ in 0..30 {
+      reply = send("south", "REQUEST new-{offered.size} 1 {source}")
+      if reply is "ERR exhausted" | "ERR no_trench" { break }
+      offered.push(protocol.parse_range(block_in(reply)).first)
+    }
+  }
+
+  offered
+}
+
+test "however a ledger came about, it's served just when none of its leased numbers can go out" (
+  drawn: OldLedger,
+) {
+  with_empty_disk(() => {
+    main_host().run_function(() => drawn.save() catch e { panic("{e}") })
+    leased = drawn.leases.flat_map(held => numbers_from(held.first, held.count))
+    var left = numbers_from(1, 30).filter(n => drawn.could_offer(n))
+    if left.filter(n => leased.has(n)).max() is some(highest) {
+      expect_not_served(highest)
+      floor = max(highest + 1, drawn.next)
+      _ = output_of("start-at {floor}")
+      left.retain(n => n >= floor)
+    }
+
+    start([])
+    for tablet in tablet_names { connect(tablet, tablet) }
+    expect send("north", "LIST")
+      .starts_with("OK {drawn.leases.count(held => held.owner == :north)} end")
+    offered = lease_all_that_is_left()
+    expect not offered.any(n => leased.has(n))
+    expect offered.filter(n => n <= 30).sorted() == left
   })
 }
 
