@@ -20,6 +20,7 @@ None.
 14. A new lease never has more numbers than I asked for. It has fewer only if I said `or-fewer`, and none of the trench's ranges had enough.
 15. With `or-fewer`, I'm never told `exhausted` while the trench has a number left.
 16. No message about TABLETS shows any of its names or tokens.
+17. The server never offers a number that's already in one of its ledger's leases, however that ledger came about.
 
 Rules 1, 3 and 11 to 13 rest on a disk that keeps what it has saved (README.md, "If the ledger is damaged"). There's to be no second file and no automatic skip, since power cuts are routine on a dig, and a gap after each would waste its numbers.
 

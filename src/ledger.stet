@@ -158,6 +158,20 @@ spec fn Ledger.keeps_floors_of(self, before: Ledger) -> Bool {
 
 pub proof fn new_ledger_is_sound() { claim Ledger {}.is_sound() }
 
+// Returns the highest number that's in a lease and could still be offered. No command leaves one,
+// but an older version that's forced to start drops the ranges and keeps their leases.
+pub fn Ledger.highest_at_risk(self) -> Number? {
+  left = trenches.numbers_left(@ranges, @next_number)
+  var highest: Number? = none
+  for row in @leases.all() {
+    if numbers.highest_shared(left, row.value().block) is some(found) and found > (highest else 0) {
+      highest = found
+    }
+  }
+
+  highest
+}
+
 pub data AlreadyBegun {}
 
 // Begins a ledger whose first block starts at `first`.

@@ -181,9 +181,16 @@ fn trench_line(kept: TrenchRange) -> Text {
 fn serve(address: net.Address) {
   // Otherwise a mistyped folder or a disk that isn't mounted would issue every number again.
   if not database.state().is_started { fail no_ledger() }
+  if database.state().highest_at_risk() is some(highest) { fail could_offer_again(highest) }
 
   tokens = tablets.read_tokens()
   database.upkeep().run(() => run_listener(address, tokens))
+}
+
+fn could_offer_again(highest: Number) -> error.Error {
+  risk: LogLine = "this ledger could offer numbers that are already in its leases"
+  advice: LogLine = "Before you serve, run start-at well above any that a tablet could hold"
+  config.exit_error(4, "{risk}, and the highest is {highest}. {advice}")
 }
 
 fn run_listener(address: net.Address, tokens: config.Tokens) {

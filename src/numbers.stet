@@ -36,6 +36,12 @@ pub spec fn includes(ranges: [Range], number: Int) -> Bool {
   ranges.any(range => range.first <= number <= range.last)
 }
 
+// Returns the highest number in `block` that's also in one of `ranges`, which are in order.
+pub fn highest_shared(ranges: [Range], block: Range) -> Number? {
+  nearest = try ranges.get(ranges.partition_point(range => range.first <= block.last) - 1)
+  if nearest.overlaps(block) { min(nearest.last, block.last) } else { none }
+}
+
 // Whether the ranges are in order, and no two of them overlap or touch.
 pub spec fn are_joined(ranges: [Range]) -> Bool {
   every j in 0..ranges.size {

@@ -1,6 +1,6 @@
 // The ranges of numbers that are set aside for trenches, and the ways to look one up.
 import server/store
-import ./numbers { BlockSize, NextNumber, Number, Range, Trench }
+import ./numbers { BlockSize, NextNumber, Number, Range, Trench, max_number }
 
 // One of a trench's ranges. Its numbers go out from the low end.
 pub data TrenchRange {
@@ -172,4 +172,22 @@ pub fn block_outside(ranges: Ranges, start: Int, count: BlockSize) -> Range? {
 // Whether the main sequence could offer `count` numbers from `first`, if it hadn't passed them.
 pub spec fn fits_outside(ranges: Ranges, first: Int, count: Int) -> Bool {
   first + count - 1 <= 999_999_999 and is_outside(ranges, first, first + count - 1)
+}
+
+// Returns, in order, every number that the ranges have left, or that the main sequence has from
+// `start` on.
+pub fn numbers_left(ranges: Ranges, start: NextNumber) -> List<Range> {
+  var left = List<Range>(), first = start
+  for row in ranges.all() {
+    kept = row.value()
+    if first < kept.range.first { left.push(Range { first, last: kept.range.first - 1 }) }
+    if kept.left() > 0 {
+      left.push(Range { first: kept.next_number, last: kept.range.last })
+    }
+
+    first = max(first, kept.range.last + 1)
+  }
+
+  if first <= max_number { left.push(Range { first, last: max_number }) }
+  left
 }
