@@ -158,12 +158,40 @@ spec fn Ledger.keeps_floors_of(self, before: Ledger) -> Bool {
 
 pub proof fn new_ledger_is_sound() { claim Ledger {}.is_sound() }
 
+// Whether this number is in a lease, returned or not, and could still be offered.
+spec fn Ledger.is_at_risk(self, number: Int) -> Bool {
+  trenches.is_left(@ranges, @next_number, number) and any id: LeaseId {
+    @leases.row(id) is some(held) and held.block.first <= number <= held.block.last
+  }
+}
+
 // Returns the highest number that's in a lease and could still be offered. No command leaves one,
 // but an older version that's forced to start drops the ranges and keeps their leases.
 pub fn Ledger.highest_at_risk(self) -> Number? {
+  claim if are_apart(@ranges) and result is some(found) { @is_at_risk(found) }
+  claim if are_apart(@ranges) {
+    every number: Int {
+      if @is_at_risk(number) { number <= (result else 0) }
+    }
+  }
+
+  // A ledger that only this program has changed is never refused.
+  claim if @is_sound() { result is none }
+
   left = trenches.numbers_left(@ranges, @next_number)
   var highest: Number? = none
   for row in @leases.all() {
+    invariant if are_apart(@ranges) {
+      every id: LeaseId, number: Int {
+        if @leases.row(id) is some(held)
+            and not _rest.rows_left().has(id)
+            and held.block.first <= number <= held.block.last
+            and numbers.includes(left, number) {
+          number <= (highest else 0)
+        }
+      }
+    }
+
     if numbers.highest_shared(left, row.value().block) is some(found) and found > (highest else 0) {
       highest = found
     }

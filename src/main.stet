@@ -179,6 +179,13 @@ fn trench_line(kept: TrenchRange) -> Text {
 }
 
 fn serve(address: net.Address) {
+  // **It listens only if no number in the saved ledger's leases could go out again.**
+  claim before run_listener(_, _) {
+    any saved_state.Database<Ledger>.state(_) returned saved {
+      any Ledger.highest_at_risk(checked) returned none { identical(checked, saved.value) }
+    }
+  }
+
   // Otherwise a mistyped folder or a disk that isn't mounted would issue every number again.
   if not database.state().is_started { fail no_ledger() }
   if database.state().highest_at_risk() is some(highest) { fail could_offer_again(highest) }

@@ -36,8 +36,25 @@ pub spec fn includes(ranges: [Range], number: Int) -> Bool {
   ranges.any(range => range.first <= number <= range.last)
 }
 
+// Whether each range ends before any later one starts.
+pub spec fn are_in_order(ranges: [Range]) -> Bool {
+  every j in 0..ranges.size {
+    every i in 0..j { ranges[i].last < ranges[j].first }
+  }
+}
+
 // Returns the highest number in `block` that's also in one of `ranges`, which are in order.
 pub fn highest_shared(ranges: [Range], block: Range) -> Number? {
+  claim if result is some(found) {
+    block.first <= found <= block.last and includes(ranges, found)
+  }
+
+  claim if are_in_order(ranges) {
+    every number in block.first..=block.last {
+      if includes(ranges, number) { number <= (result else 0) }
+    }
+  }
+
   nearest = try ranges.get(ranges.partition_point(range => range.first <= block.last) - 1)
   if nearest.overlaps(block) { min(nearest.last, block.last) } else { none }
 }

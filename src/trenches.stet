@@ -1,6 +1,8 @@
 // The ranges of numbers that are set aside for trenches, and the ways to look one up.
 import server/store
-import ./numbers { BlockSize, NextNumber, Number, Range, Trench, max_number }
+import ./numbers {
+  BlockSize, NextNumber, Number, Range, Trench, are_in_order, includes, max_number,
+}
 
 // One of a trench's ranges. Its numbers go out from the low end.
 pub data TrenchRange {
@@ -174,11 +176,42 @@ pub spec fn fits_outside(ranges: Ranges, first: Int, count: Int) -> Bool {
   first + count - 1 <= 999_999_999 and is_outside(ranges, first, first + count - 1)
 }
 
+// Whether a range could still offer this number, or a main sequence that's at `start` could.
+pub spec fn is_left(ranges: Ranges, start: Int, number: Int) -> Bool {
+  (start <= number <= 999_999_999 and is_outside(ranges, number, number)) or any key: Number {
+    ranges.row(key) is some(kept) and kept.next_number <= number <= kept.range.last
+  }
+}
+
 // Returns, in order, every number that the ranges have left, or that the main sequence has from
 // `start` on.
 pub fn numbers_left(ranges: Ranges, start: NextNumber) -> List<Range> {
+  claim if are_apart(ranges) { are_in_order(result) }
+  claim if are_apart(ranges) {
+    every number: Int { includes(result, number) == is_left(ranges, start, number) }
+  }
+
   var left = List<Range>(), first = start
+  spec var passed = 0  // where the last range that's been dealt with ends
   for row in ranges.all() {
+    invariant if are_apart(ranges) {
+      first == max(start, passed + 1) and every key: Number {
+        if ranges.row(key) is some(later) {
+          if _rest.rows_left().has(key) { passed < later.range.first } else { key <= passed }
+        }
+      }
+    }
+
+    invariant if are_apart(ranges) {
+      are_in_order(left) and every run in left { run.last <= passed }
+    }
+
+    invariant if are_apart(ranges) {
+      every number: Int {
+        includes(left, number) == (number <= passed and is_left(ranges, start, number))
+      }
+    }
+
     kept = row.value()
     if first < kept.range.first { left.push(Range { first, last: kept.range.first - 1 }) }
     if kept.left() > 0 {
@@ -186,6 +219,7 @@ pub fn numbers_left(ranges: Ranges, start: NextNumber) -> List<Range> {
     }
 
     first = max(first, kept.range.last + 1)
+    spec passed = kept.range.last
   }
 
   if first <= max_number { left.push(Range { first, last: max_number }) }
