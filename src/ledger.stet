@@ -92,9 +92,13 @@ pub Ledger is saved_state.Stored {
     tx.guard_rule("a new range has only numbers that the main sequence had left", ranges_are_fresh)
 
     if not tx.skips_proof {
-      proved require if before.is_sound() { blocks_are_fresh and ranges_last and ranges_are_fresh }
+      proved require if are_apart(before.ranges) {
+        blocks_are_fresh and ranges_last and ranges_are_fresh and are_apart(after.ranges)
+      }
+
+      proved require if are_apart(before.ranges) { after.keeps_floors_of(before) }
+      proved require if are_apart(before.ranges) { after.only_uses_up(before) }
       proved require if before.is_sound() { after.is_sound() }
-      proved require if before.is_sound() { after.keeps_floors_of(before) }
     }
   }
 }
@@ -158,11 +162,50 @@ spec fn Ledger.keeps_floors_of(self, before: Ledger) -> Bool {
 
 pub proof fn new_ledger_is_sound() { claim Ledger {}.is_sound() }
 
+// Whether no number in a lease could be offered again. Unlike `is_sound`, this allows old leases
+// that overlap or have lost their trench. `serve` checks it before it listens.
+spec fn Ledger.is_safe(self) -> Bool {
+  are_apart(@ranges) and every number: Int { not @is_at_risk(number) }
+}
+
+// Whether no number has come back, and each that's newly leased was left `before` and isn't now.
+spec fn Ledger.only_uses_up(self, before: Ledger) -> Bool {
+  (every number: Int {
+    if @has_left(number) { before.has_left(number) }
+  })
+    and every id: LeaseId, number: Int {
+      if @has_leased(id, number) and not before.has_leased(id, number) {
+        before.has_left(number) and not @has_left(number)
+      }
+    }
+}
+
+// `rules` shows that every change to a safe ledger meets the second `require`.
+pub proof fn safe_ledger_stays_safe(before: Ledger, after: Ledger) {
+  require before.is_safe()
+  require are_apart(after.ranges) and after.only_uses_up(before)
+
+  claim after.is_safe()
+
+  // **No lease gets a number that was already in one.**
+  claim every id: LeaseId, other: LeaseId, number: Int {
+    if after.has_leased(id, number) and not before.has_leased(id, number) {
+      not before.has_leased(other, number)
+    }
+  }
+}
+
 // Whether this number is in a lease, returned or not, and could still be offered.
 spec fn Ledger.is_at_risk(self, number: Int) -> Bool {
-  trenches.is_left(@ranges, @next_number, number) and any id: LeaseId {
-    @leases.row(id) is some(held) and held.block.first <= number <= held.block.last
-  }
+  @has_left(number) and any id: LeaseId { @has_leased(id, number) }
+}
+
+spec fn Ledger.has_left(self, number: Int) -> Bool {
+  trenches.is_left(@ranges, @next_number, number)
+}
+
+spec fn Ledger.has_leased(self, id: LeaseId, number: Int) -> Bool {
+  @leases.row(id) is some(held) and held.block.first <= number <= held.block.last
 }
 
 // Returns the highest number that's in a lease and could still be offered. No command leaves one,
@@ -175,7 +218,8 @@ pub fn Ledger.highest_at_risk(self) -> Number? {
     }
   }
 
-  // A ledger that only this program has changed is never refused.
+  // It's none just if the ledger is safe, as it is if only this program has changed it.
+  claim if are_apart(@ranges) { (result is none) == @is_safe() }
   claim if @is_sound() { result is none }
 
   left = trenches.numbers_left(@ranges, @next_number)
