@@ -37,8 +37,19 @@ fn Flaw.message(self) -> LogLine {
 }
 
 fn first_flaw(entries: [Entry]) -> Flaw? {
+  // **It finds none just if each name has one token, of 16 to 250 bytes,** that a HELLO can send.
+  claim (result is none) == every j in 0..entries.size {
+    16 <= entries[j].token.size <= 250
+      and talk.can_send_token(entries[j].token)
+      and every i in 0..j { entries[i].name != entries[j].name }
+  }
+
   var places = Map<Text, Int>()
   for index, entry in entries {
+    invariant every name, earlier in places {
+      1 <= earlier <= index and entries[earlier - 1].name == name
+    }
+
     place = index + 1
     if entry.token.size < min_token_size or not talk.can_send_token(entry.token) {
       return :unfit_token(place)
