@@ -22,7 +22,7 @@ None.
 16. No message about TABLETS shows any of its names or tokens.
 17. The server never offers a number that's already in one of its ledger's leases, however that ledger came about.
 
-Rules 1, 3 and 11 to 13 rest on a disk that keeps what it has saved (README.md, "If the ledger is damaged"). There's to be no second file and no automatic skip, since power cuts are routine on a dig, and a gap after each would waste its numbers.
+Rules 1, 3 and 11 to 13 rest on a disk that keeps what it has saved (README.md, "If the ledger is damaged"). They and rule 2 also rest on no older version being forced to start. There's to be no second file and no automatic skip, since power cuts are routine on a dig, and a gap after each would waste its numbers.
 
 ## Other rules
 - Commands, keys and trenches' names are case-sensitive, and a blank line is a bad command.
@@ -38,4 +38,6 @@ Rules 1, 3 and 11 to 13 rest on a disk that keeps what it has saved (README.md, 
 - A trench whose ranges have nothing left is still known, so it gets `ERR exhausted` and not `ERR no_trench`.
 - If a new range overlaps several others, `trench` names the lowest. If it also starts below the main sequence's next number, the message gives that too.
 - A repeat, a refusal, LIST or TRENCHES needs no write, so a running server answers it even while the disk is full, failing or slow to save.
+- If TABLETS has a pair with no colon, or JSON that's broken or repeats a key, it can't be read, so its refusal gives no entry's place. Nor does the one for a token that two names share.
+- If the ledger could offer a leased number and TABLETS is wrong too, `serve` reports the ledger, and exits with 4.
 - Only one process can use a ledger at a time, so stop the server before `start-at` or `trench`. The second exits with 3, even if it's `begin`.

@@ -26,7 +26,8 @@ It prints:
     mon-1 1-50 acknowledged 31-50
 
 - **For real tablets,** listen on the site network's address. Tokens aren't encrypted on the way, so use a network that you trust, or a VPN.
-- **To add a tablet or change a token,** change TABLETS and restart. A token has to be one word of 16 to 250 bytes. If one isn't, `serve` exits with 2 before it listens, and gives the entry's place, counting from 1. Each tablet needs its own name, and case matters. If one is given twice, `serve` stops in the same way and gives both places. Leases belong to the name, so give a replacement tablet a new name unless it has the old one's records.
+- **To add a tablet or change a token,** change TABLETS and restart. Leases belong to the name, so give a replacement tablet a new name unless it has the old one's records.
+- **Each tablet needs its own name,** in which case matters, and a token that's one word of 16 to 250 bytes. Otherwise `serve` exits with 2 before it listens. Its message gives the entry's place, counting from 1, or both places for a repeated name. It shows no name or token, since either may be the secret.
 - **Only a token's length and form are checked.** That can't show that it's random, so make each one as above. Nor can it catch a token that's been swapped with a name of 16 bytes or more, which anyone who knows the name could then sign in with. The name comes first in `name:token`, but last in TABLETS' other form, `{"token":"name"}`.
 - **If a tablet is faulty,** it can take every connection and keep the others out, since one tablet's connections have no limit of their own. It can also use up its quota of leases, and those numbers never go out again. To stop it, take it out of TABLETS and restart.
 - **For several sites,** give each its own ledger and server. A ledger numbers one site.
@@ -57,7 +58,7 @@ A request with no trench uses the **main sequence,** which steps over the ranges
 - **If a trench runs short,** give it another range, such as `trench T3 1300-1399`. A block comes from the lowest of its ranges that has enough left, and never spans two. A remainder stays for a smaller request.
 - **To take what a trench has left,** add `or-fewer`. If none of its ranges has enough, the tablet gets all that's left of the one with the most, or the lowest on a tie. So read the block's size from the reply. The word only counts after a trench: `REQUEST a 5 or-fewer` names a trench called `or-fewer`.
 - **A range is never resized or removed.** A new one is refused, with exit code 2, if it overlaps another or starts below the main sequence's next number. Giving a trench a range that it already has changes nothing, and prints what's left.
-- **A ledger from an earlier version** opens as it was. Once it has a range, a version without trenches refuses to open it. Once a lease has fewer numbers than were asked for, so does a version without `or-fewer`.
+- **A ledger from an earlier version** opens as it was. Once it has a range, a version without trenches refuses to open it. Once a lease has fewer numbers than were asked for, so does a version without `or-fewer`. Don't force one to start (see "If an older version was forced to start").
 
 ### After a restore
 A restored copy may have forgotten leases in any trench, and any range that was set aside since. Choose a number well above any that a tablet could hold, **in any trench** or in the main sequence, and no lower than any that you've given `start-at` before. Here it's 1000. Before you serve:
@@ -99,6 +100,16 @@ The server answers OK only once the disk says that the change is saved. So an an
 
 Skipping ahead keeps the numbers unique, and doesn't bring back what was lost. A lost lease's ACK or RETURN gets `ERR no_lease`, and a repeat of its REQUEST gets a new block.
 
+## If an older version was forced to start
+An older version that refuses a ledger suggests adding a `go-back` line to `state.through`. **Don't add it, and run this version instead.** A version without trenches would drop every range and keep their leases, and would then offer those numbers a second time.
+
+This version doesn't serve a ledger while the main sequence or a range could still offer a number that's in one of its leases. That counts returned numbers, and the leases of tablets that have left TABLETS. `serve` exits with 4 before it listens, and gives the highest such number. To recover, even if `serve` doesn't refuse:
+
+1. Stop the older version, and remove the `go-back` line.
+2. Follow the steps in "After a restore" with this version, repeating all of the dig's `trench` commands. One is refused if the main sequence has passed the start of its range, so give that trench a new range in the last step.
+
+The ledger is then served with all of its leases, even if some overlap. To find numbers that may be on two bags, compare the tablets' LISTs. The old leases have lost their trench, so a repeat of a REQUEST that named one gets `ERR key_reused`. If the version had trenches and only lacked `or-fewer`, no number is at risk, and only the repeat of a request that got fewer is refused.
+
 ## The protocol
 A command is a line of words, at most 256 bytes long, and ends with LF or CR LF. The first has to be HELLO.
 
@@ -134,15 +145,20 @@ If several apply to a REQUEST, it gets the first in the table. The server hangs 
 
 ## What's proved
 The proofs have these limits:
-- They assume that the disk keeps what it has saved, so they don't cover the leases that a restored or damaged ledger has lost. Many also assume that the ledger began empty and was only changed by this program.
+- They assume that the disk keeps what it has saved, so they don't cover the leases that a restored or damaged ledger has lost. Many also assume that the ledger's ranges were saved by `trench`, so that none overlap.
 - They trust the libraries that store the ledger and check tokens.
 - They don't cover reading a command from its text, or wording and sending its reply.
 - Where they say when a command succeeds or is refused, that's the ledger's decision. Any command can still fail if the server is busy or can't save. That a tablet gets an answer at all, and that a refusal is the ledger's own, are only tested.
 
+**Of starting the server:**
+- It listens only if no number in any of the ledger's leases could still be offered. Otherwise the check finds the highest such number. It finds none in a ledger that only this version has changed.
+- The entries that are read from TABLETS pass their check exactly when no two have the same name, and each token has 16 to 250 bytes and would be read back from a HELLO. Reading them, and stopping if they don't pass, are only tested.
+
 **Of every change that the program can save:**
-- No number is in two leases, whichever trenches they're for, and whether or not they were acknowledged or returned.
+- Once `serve` has accepted a ledger, no new lease has a number that was already in a lease, even if the old ones overlap.
+- If only this version has changed the ledger, no number is in two leases, whichever trenches they're for, and whether or not they were acknowledged or returned.
+- In such a ledger, a trench's numbers are only in leases for that trench, and each of those leases lies within one of its ranges.
 - Blocks go out in rising order, within each range and within the main sequence.
-- A trench's numbers are only in leases for that trench, and each of those leases lies within one of its ranges.
 - Once `start-at N` has succeeded, no new lease has a number below N.
 - No two ranges overlap. A range is never resized, removed or given to another trench, and never gets numbers back.
 - A lease is never removed, and keeps its tablet, its key, its block, its trench, the count that was asked for, its acknowledgment and every number that was returned.
@@ -175,19 +191,19 @@ The proofs have these limits:
 Where a success waits for a change to be saved, it's only tested that the change is that command's own.
 
 ## What's checked as it runs
-Before it listens, the server checks that each token would fit in a HELLO and be read back from it.
+Before it listens, the server checks the ledger's leases and the entries in TABLETS, as "Of starting the server" says.
 
-Before each save, the server also checks that a new lease has only fresh numbers from its own trench or the main sequence, that no lease loses anything, that a new range has only numbers that were free, that no range changes but by having fewer left, and that the ledger stays begun and doesn't go back. `begin` checks that a ledger which was never begun has used no numbers. The returned ranges are checked as a lease is read from the disk. Leases and ranges that are read aren't compared with each other, so the server trusts a ledger that the store accepts (see "If the ledger is damaged").
+Before each save, the server also checks that a new lease has only fresh numbers from its own trench or the main sequence, that no lease loses anything, that a new range has only numbers that were free, that no range changes but by having fewer left, and that the ledger stays begun and doesn't go back. `begin` checks that a ledger which was never begun has used no numbers. The returned ranges are checked as a lease is read from the disk. It doesn't check whether the leases that it reads overlap each other, or the ranges do, and it can't tell that a lease has been lost (see "If the ledger is damaged").
 
 ## What's only tested
 - That what the store has saved survives a crash, a power cut, a full disk or a failed sync, and that LIST and TRENCHES show nothing unsaved. Those are simulated, and the built server is also killed under load.
 - That repeats, refusals and lists are still answered while nothing can be saved.
 - Which damage to a ledger is refused, and that skipping ahead works after the rest. Those tests damage the file after a clean stop and after a kill.
 - That a token leads to the right tablet and is never logged or saved, how a line is parsed, and the text of the replies and their sending. Random sessions are compared with a plain model.
-- That the check before listening finds every token in TABLETS, so that each can sign in if the server is listening, and that its message shows none of them.
+- That the check before listening finds every token in TABLETS, so that each can sign in if the server is listening, and that its message gives the right places, and no name or token.
 - That commands which arrive together all count, that `begin`, `start-at` and `trench` get what was typed, and that `serve` refuses a folder with no ledger.
 - The count of numbers left that's shown for a range, which ranges `start-at` prints, and the reasons that a refused `trench` gives.
-- That a ledger from before trenches or `or-fewer` opens, that the steps after a restore work, and that the built program copes with 2,000 ranges, even in one trench.
+- That a ledger from before trenches or `or-fewer` opens, that the steps after a restore work, there and on a ledger that an older version was forced onto, and that the built program copes with 2,000 ranges, even in one trench.
 - The exit codes and messages, and that a `begin` which is interrupted, or races with another, begins the ledger at most once.
 - The 256 bytes and the 30 seconds for a line, and the silent minute.
 - That clients who don't read their lists can't run the server out of memory. It's proved that memory is set aside before each page unless its returned ranges were counted as 1,000 or fewer. It's only tested that the count is right and the memory is enough: the built server gets 64 MB, and 100 such clients ask for the largest pages.
