@@ -53,8 +53,8 @@ RangeArgument is FromText {
   }
 }
 
-// The exit code is 2 for a bad setting, 3 if the ledger is in use, 4 if it's damaged, and 1 for any
-// other failure.
+// The exit code is 2 for a bad setting, a refused command or no ledger, 3 if the ledger is in use,
+// 4 if it's damaged or could offer a number that it has leased, and 1 for any other failure.
 fn main() {
   // **Only the command `begin` begins a ledger,** and at the number that it was given.
   claim before Ledger.begin(_, first) {
@@ -92,6 +92,12 @@ fn open_ledger(folder: Path) -> saved_state.OpenStore<Ledger> {
   }
 }
 
+// A folder can lack a ledger in two ways, which get the same advice:
+// - It has no store, as when its path is mistyped or its disk isn't mounted. `has_no_store` finds
+//   that before anything is opened.
+// - It has a store in which nothing was begun, as when `begin` was interrupted or both files were
+//   emptied. That shows only once it's open, by `is_started`. `serve` reads that itself, while
+//   `start-at` and `trench` test it as part of their change, which fails with `:not_begun`.
 fn no_ledger() -> error.Error {
   check: LogLine = "that folder has no ledger, so first check the path after --ledger"
   if_lost: LogLine =
@@ -130,6 +136,9 @@ fn start_at(first: NextNumber) {
   }
 
   database.close()
+
+  // The next block may not start at `first` if there are ranges. Past the last number, there's no
+  // next block at all.
   if skipped.has_ranges or first > max_number {
     Console.print("no new block starts below {first}")
     for kept in skipped.shortened { Console.print(trench_line(kept)) }
@@ -186,7 +195,7 @@ fn serve(address: net.Address) {
     }
   }
 
-  // Otherwise a mistyped folder or a disk that isn't mounted would issue every number again.
+  // A store whose files were emptied opens like a new one, and would issue every number again.
   if not database.state().is_started { fail no_ledger() }
   if database.state().highest_at_risk() is some(highest) { fail could_offer_again(highest) }
 

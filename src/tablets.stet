@@ -65,6 +65,9 @@ fn first_flaw(entries: [Entry]) -> Flaw? {
 // Reads either `name:token,name:token` or `{"token":"name"}`. A setting that's malformed has no
 // entries to count, and is left for the library to refuse.
 fn entries_in(setting: Str) -> List<Entry> {
+  // JSON has a brace and a quote before its first colon, and a pair has only a name there. Either
+  // mark is enough, so that broken JSON isn't counted as pairs. One after the colon shows nothing,
+  // since a pair's token may have a brace.
   (first_name, _) = setting.cut(':')
   if first_name.has('{') or first_name.has('"') {
     names = json.decode<Map<Text, Text>>(setting) catch _ { return [] }
