@@ -1,7 +1,5 @@
 // These tests run the real main on a simulated network, disk and clock.
 import json
-import shlex
-import tasks
 import server/scenarios {
   becomes_true, checkpoint, close, count_writes_containing, day, kill, main_host, power_loss,
   read_file_bytes, remove_file, run_command, send_sigterm, set_disk_fault, start, start_command,
@@ -10,62 +8,13 @@ import server/scenarios {
 import server/store
 import ./lease { Lease }
 import ./numbers { Key, Tablet }
+import ./scenes/helpers {
+  block_in, connect, contents, cut_power_and_restart, hello, last_words, no_ledger_message,
+  output_of, reconnect, refusal_of, send, serve_with, tablet_names, usual_tablets, while_stopped,
+  with_empty_disk, with_server,
+}
 
 with scenarios
-
-const tablet_names: List<Text> = ["north", "south"]
-const usual_tablets = "TABLETS=north:the-token-of-north,south:the-token-of-south"
-
-// Starts the server on a new ledger, and runs the scene with a connection for each tablet, named
-// after it.
-fn with_server(scene: fn()) {
-  with_empty_disk(() => {
-    expect run_command("--ledger ledger begin 1").exit_code == 0
-    start([])
-    for tablet in tablet_names { connect(tablet, tablet) }
-    scene()
-  })
-}
-
-fn with_empty_disk(scene: fn()) {
-  scenarios.run(
-    main,
-    autostart: false,
-    settings: [usual_tablets, "--ledger", "ledger", "serve", "--listen", "127.0.0.1:8090"],
-    scene,
-  )
-}
-
-fn hello(tablet: Str) -> Text { "HELLO the-token-of-{tablet}" }
-
-fn connect(connection: Str, tablet: Str) { expect send(connection, hello(tablet)) == "OK {tablet}" }
-
-fn reconnect() {
-  for tablet in tablet_names {
-    close(tablet)
-    connect(tablet, tablet)
-  }
-}
-
-fn cut_power_and_restart() {
-  power_loss()
-  start([])
-  reconnect()
-}
-
-// Sends a line on the named connection, which stays open. Returns the reply without its last line
-// break, or "" if there wasn't one.
-fn send(connection: Str, line: Str) -> Text {
-  write_bytes(connection, "{line}\n", 10s).bytes().utf8_lossy().trim_end()
-}
-
-// Sends lines on a new connection, and returns all that the server says before it hangs up.
-fn last_words(lines: [u8]) -> Text {
-  reply = write_bytes("stranger", lines, 10s)
-  expect reply.is_closed()
-  close("stranger")
-  reply.bytes().utf8_lossy()
-}
 
 // ## Requests
 
@@ -219,15 +168,6 @@ test "a token is never logged or saved, whether it's right, wrong or sent out of
     expect not since.output().contains("the-token-of")
     expect count_writes_containing("the-token-of") == 0
   })
-}
-
-// Starts the server on the ledger with this as TABLETS, and returns it once it's had time to
-// listen.
-fn serve_with(setting: Str) -> scenarios.HostProcess {
-  variable = "TABLETS={shlex.join([setting])}"
-  server = start_command("{variable} --ledger ledger serve --listen 127.0.0.1:8090")
-  _ = server.wait_for_exit(5s)
-  server
 }
 
 // The server has to exit with 2 before it listens. Returns all that it logged.
@@ -532,11 +472,6 @@ test "whatever fails, a begin is either saved or can be run again" {
   })
 }
 
-const no_ledger_message =
-  "error: that folder has no ledger, so first check the path after --ledger. The command begin is "
-    + "for a new dig, and if the ledger was lost, it needs a number well above any that a tablet "
-    + "could hold\n"
-
 test "a mistyped folder doesn't start the numbers again, however often it's tried" {
   with_server(() => {
     send_sigterm()
@@ -647,28 +582,6 @@ test "a tablet can't begin a ledger" {
 }
 
 // ## Trenches
-
-// Runs a command on the ledger, which has to succeed. Returns what it printed.
-fn output_of(action: Str) -> Text {
-  done = run_command("--ledger ledger {action}")
-  expect done.exit_code == 0
-  done.stdout
-}
-
-// Runs a command on the ledger, which has to exit with 2 and print nothing. Returns its message.
-fn refusal_of(action: Str) -> Text {
-  attempt = run_command("--ledger ledger {action}")
-  expect attempt.exit_code == 2 and attempt.stdout == ""
-  attempt.stderr
-}
-
-// Stops the server for as long as the commands take.
-fn while_stopped(commands: fn()) {
-  send_sigterm()
-  commands()
-  start([])
-  reconnect()
-}
 
 // The next few functions are the stages of one dig, and each carries on from the one before.
 fn set_three_ranges_aside() {
@@ -1194,9 +1107,6 @@ fn race(tablet: Str, lines: [Str]) -> List<Text> {
   simulate(only: [], () => tasks.map_index(lines.size, i => send("racer-{i}", lines[i])))
 }
 
-// Returns the block in a reply such as "OK a 1-50 offered none".
-fn block_in(reply: Str) -> Text { reply.words().get(2) else panic("the reply has no block") }
-
 test "requests that arrive together get different numbers" {
   with_server(() => {
     replies = race("north", ["REQUEST a 2", "REQUEST b 2", "REQUEST c 2"])
@@ -1432,8 +1342,6 @@ fn with_stopped_server(was_killed: Bool, scene: fn(Str)) {
     scene(paths[0])
   })
 }
-
-fn contents(path: Str) -> List<u8> { read_file_bytes(path) else panic("the file isn't there") }
 
 type Damage = cut_off | zeroed | one_bit_flipped
 
