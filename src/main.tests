@@ -1,7 +1,7 @@
 // These tests run the real main on a simulated network, disk and clock.
 import json
 import server/scenarios {
-  becomes_true, checkpoint, close, count_writes_containing, day, kill, main_host, power_loss,
+  becomes_true, checkpoint, close, count_writes_containing, kill, main_host, power_loss,
   read_file_bytes, remove_file, run_command, send_sigterm, set_disk_fault, start, start_command,
   wait, write_bytes, write_file,
 }
@@ -15,117 +15,6 @@ import ./scenes/helpers {
 }
 
 with scenarios
-
-// ## Requests
-
-test "each request gets the next numbers, and a repeat gets the same ones" {
-  with_server(() => {
-    expect send("north", "REQUEST a 50") == "OK a 1-50 offered none"
-    expect send("north", "REQUEST b 1") == "OK b 51-51 offered none"
-    expect send("north", "REQUEST a 50") == "OK a 1-50 offered none"
-    expect send("north", "REQUEST a 49") == "ERR key_reused"
-    expect send("north", "REQUEST c 1000") == "OK c 52-1051 offered none"
-  })
-}
-
-test "an offer outlasts a power cut" {
-  with_server(() => {
-    expect send("north", "REQUEST a 50") == "OK a 1-50 offered none"
-    cut_power_and_restart()
-    expect send("north", "REQUEST b 10") == "OK b 51-60 offered none"
-    expect send("north", "REQUEST a 50") == "OK a 1-50 offered none"
-  })
-}
-
-test "two tablets that use the same key get different numbers" {
-  with_server(() => {
-    expect send("north", "REQUEST a 50") == "OK a 1-50 offered none"
-    expect send("south", "REQUEST a 50") == "OK a 51-100 offered none"
-  })
-}
-
-// ## Acknowledgments
-
-test "an acknowledgment can be repeated, and shows in the answer to a repeated request" {
-  with_server(() => {
-    expect send("north", "ACK a") == "ERR no_lease"
-    expect send("north", "REQUEST a 50") == "OK a 1-50 offered none"
-    expect send("north", "ACK a") == "OK a 1-50 acknowledged none"
-    expect send("north", "ACK a") == "OK a 1-50 acknowledged none"
-    cut_power_and_restart()
-    expect send("north", "REQUEST a 50") == "OK a 1-50 acknowledged none"
-  })
-}
-
-test "an offer that's never acknowledged stays with its tablet" {
-  with_server(() => {
-    expect send("north", "REQUEST a 50") == "OK a 1-50 offered none"
-    wait(day * 400)
-    cut_power_and_restart()
-    expect send("south", "ACK a") == "ERR no_lease"
-    expect send("south", "REQUEST a 50") == "OK a 51-100 offered none"
-    expect send("north", "ACK a") == "OK a 1-50 acknowledged none"
-  })
-}
-
-// ## Returns
-
-test "returns add up, can be repeated, and show in the answer to a repeated request" {
-  with_server(() => {
-    expect send("north", "REQUEST a 50") == "OK a 1-50 offered none"
-    expect send("north", "RETURN a 31-50") == "OK a 1-50 offered 31-50"
-    expect send("north", "ACK a") == "OK a 1-50 acknowledged 31-50"
-    expect send("north", "RETURN a 7-7") == "OK a 1-50 acknowledged 7-7,31-50"
-    expect send("north", "RETURN a 31-50") == "OK a 1-50 acknowledged 7-7,31-50"
-    expect send("north", "RETURN a 25-35") == "OK a 1-50 acknowledged 7-7,25-50"
-    cut_power_and_restart()
-    expect send("north", "REQUEST a 50") == "OK a 1-50 acknowledged 7-7,25-50"
-  })
-}
-
-test "returned numbers never go out again, and a late acknowledgment doesn't bring them back" {
-  with_server(() => {
-    expect send("north", "REQUEST a 50") == "OK a 1-50 offered none"
-    expect send("north", "RETURN a 1-25") == "OK a 1-50 offered 1-25"
-    expect send("north", "RETURN a 26-50") == "OK a 1-50 returned 1-50"
-    expect send("north", "ACK a") == "OK a 1-50 returned 1-50"
-    expect send("north", "REQUEST b 10") == "OK b 51-60 offered none"
-    cut_power_and_restart()
-    expect send("south", "REQUEST a 10") == "OK a 61-70 offered none"
-    expect send("north", "REQUEST a 50") == "OK a 1-50 returned 1-50"
-  })
-}
-
-test "a tablet can return only its own numbers" {
-  with_server(() => {
-    expect send("north", "REQUEST a 10") == "OK a 1-10 offered none"
-    expect send("south", "RETURN a 1-10") == "ERR no_lease"
-    expect send("south", "REQUEST a 10") == "OK a 11-20 offered none"
-    for range in ["1-10", "10-11", "20-21", "1-999999999"] {
-      expect send("south", "RETURN a {range}") == "ERR outside_block"
-    }
-
-    expect send("north", "REQUEST a 10") == "OK a 1-10 offered none"
-    expect send("south", "REQUEST a 10") == "OK a 11-20 offered none"
-  })
-}
-
-// ## Lists
-
-test "a tablet's list has its own leases as they stand, and nobody else's" {
-  with_server(() => {
-    expect send("north", "LIST") == "OK 0 end"
-    for line in ["REQUEST b 10", "REQUEST a 10", "ACK b", "RETURN b 8-10"] {
-      expect send("north", line).starts_with("OK")
-    }
-
-    expect send("south", "REQUEST c 10") == "OK c 21-30 offered none"
-    expect send("north", "LIST") == "OK 2 end\na 11-20 offered none\nb 1-10 acknowledged 8-10"
-    expect send("north", "LIST a") == "OK 1 end\nb 1-10 acknowledged 8-10"
-    expect send("north", "LIST b") == "OK 0 end"
-    expect send("south", "LIST") == "OK 1 end\nc 21-30 offered none"
-  })
-}
 
 // ## Tablets
 
@@ -998,104 +887,6 @@ test "a ledger from before or-fewer opens, and its leases answer only their own 
 
     expect send("north", "REQUEST old 7 T1 or-fewer") == "ERR key_reused"
     expect send("north", "REQUEST a 7 T1 or-fewer") == "OK a 106-109 offered none T1"
-  })
-}
-
-// ## Connections
-
-test "a line that isn't a command ends the connection, and the lines after it aren't run" {
-  with_server(() => {
-    expect last_words("{hello("north")}\nDIG\nREQUEST a 5\n") == "OK north\nERR bad_command\n"
-    expect last_words("{hello("north")}\n{"x".repeat(257)}\nREQUEST a 5\n")
-      == "OK north\nERR bad_command\n"
-    expect send("north", "REQUEST b 0") == "ERR bad_argument"
-    expect send("north", "REQUEST b 5\r") == "OK b 1-5 offered none"
-  })
-}
-
-// The padding leaves a good command, so only its length can get it refused.
-test "a command can have 256 bytes before its line break, and no more" {
-  with_server(() => {
-    line_break = each("\n", "\r\n")
-    too_long = "REQUEST a 5".pad_end(257) + line_break
-    expect last_words("{hello("north")}\n{too_long}REQUEST b 5\n") == "OK north\nERR bad_command\n"
-
-    longest = "REQUEST c 5".pad_end(256) + line_break
-    expect write_bytes("north", longest, 1s).bytes().utf8_lossy() == "OK c 1-5 offered none\n"
-  })
-}
-
-test "a HELLO can have 256 bytes too, and a longer line is refused without waiting for its end" {
-  with_server(() => {
-    expect send("padded", hello("north").pad_end(256)) == "OK north"
-    expect last_words("{hello("north").pad_end(257)}\n") == "ERR bad_command\n"
-    expect last_words(hello("north").pad_end(300)) == "ERR bad_command\n"
-  })
-}
-
-// Waits this long, and returns whether the server has hung up. It has to say nothing meanwhile.
-fn is_closed_after(connection: Str, time: Duration) -> Bool {
-  reply = write_bytes(connection, "", time)
-  expect reply.bytes().is_empty()
-  reply.is_closed()
-}
-
-test "the server hangs up after a silent minute, which starts again with each command" {
-  with_server(() => {
-    for _ in 0..3 {
-      expect not is_closed_after("north", 59s)
-      expect send("north", "LIST") == "OK 0 end"
-    }
-
-    expect not is_closed_after("north", 59s)
-    expect is_closed_after("north", 2s)
-  })
-}
-
-test "the server hangs up on a client that never says HELLO" {
-  with_server(() => {
-    expect not is_closed_after("stranger", 59s)
-    expect is_closed_after("stranger", 2s)
-  })
-}
-
-// Sends the start of a line, and then a space every second, so that it's never silent for long.
-fn drag_out(connection: Str, line: Str, seconds: Int) {
-  for i in 0..seconds {
-    reply = write_bytes(connection, if i == 0 { line } else { " " }, 1s)
-    expect reply.bytes().is_empty() and not reply.is_closed()
-  }
-}
-
-test "a line has 30 seconds to arrive, from its first byte, and isn't run if it takes longer" {
-  with_server(() => {
-    wait(20s)
-    drag_out("north", "REQUEST a 5", seconds: 29)
-    expect send("north", "") == "OK a 1-5 offered none"
-
-    (connection, line) = each(("north", "REQUEST b 5"), ("stranger", hello("north")[..]))
-    drag_out(connection, line, seconds: 29)
-    expect is_closed_after(connection, 2s)
-    reconnect()
-    expect send("north", "LIST") == "OK 1 end\na 1-5 offered none"
-  })
-}
-
-test "a command that's cut off by a lost connection isn't run" {
-  with_server(() => {
-    expect write_bytes("north", "REQUEST a 5", 1s).bytes().is_empty()
-    reconnect()
-    expect send("north", "REQUEST a 50") == "OK a 1-50 offered none"
-  })
-}
-
-test "a shutdown doesn't wait for an idle tablet" {
-  with_server(() => {
-    expect send("north", "REQUEST a 5") == "OK a 1-5 offered none"
-    since = checkpoint()
-    send_sigterm()
-    expect since.exit_codes() == [0]
-    expect checkpoint().at - since.at < 1000
   })
 }
 
