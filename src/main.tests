@@ -107,6 +107,30 @@ test "the server doesn't start with a token of under 16 bytes, and gives both li
   })
 }
 
+test "a tablet that joins the dig needs a name of its own, which may differ only in case" {
+  with_server(() => {
+    expect send("north", "REQUEST l 5") == "OK l 1-5 offered none"
+    send_sigterm()
+    for setting in [
+      "north:{token_a},south:{token_b},north:{token_c}",
+      "\{\"{token_a}\":\"north\",\"{token_b}\":\"south\",\"{token_c}\":\"north\"}",
+    ] {
+      message = refusal_with(setting)
+      for part in ["entry 1", "entry 3", "its own name"] { expect message.contains(part) }
+      for part in ["north", "south", token_a, token_b, token_c] {
+        expect not message.contains(part)
+      }
+    }
+
+    _ = serve_with("north:{token_c},North:{token_a},south tablet:{token_b}")
+    expect send("c", "HELLO {token_c}") == "OK north"
+    expect send("c", "REQUEST l 5") == "OK l 1-5 offered none"
+    expect send("a", "HELLO {token_a}") == "OK North"
+    expect send("a", "REQUEST l 5") == "OK l 6-10 offered none"
+    expect send("b", "HELLO {token_b}") == "OK south tablet"
+  })
+}
+
 test "a token of 16 bytes signs in, even if that's only 8 letters" {
   with_empty_disk(() => {
     _ = output_of("begin 1")
@@ -618,30 +642,6 @@ fn number_a_dig_by_trench() {
 }
 
 test "a dig is numbered by trench" { with_server(() => number_a_dig_by_trench()) }
-
-test "a tablet that joins the dig needs a name of its own, which may differ only in case" {
-  with_server(() => {
-    number_a_dig_by_trench()
-    send_sigterm()
-    for setting in [
-      "north:{token_a},south:{token_b},north:{token_c}",
-      "\{\"{token_a}\":\"north\",\"{token_b}\":\"south\",\"{token_c}\":\"north\"}",
-    ] {
-      message = refusal_with(setting)
-      for part in ["entry 1", "entry 3", "its own name"] { expect message.contains(part) }
-      for part in ["north", "south", token_a, token_b, token_c] {
-        expect not message.contains(part)
-      }
-    }
-
-    _ = serve_with("north:{token_c},North:{token_a},south tablet:{token_b}")
-    expect send("c", "HELLO {token_c}") == "OK north"
-    expect send("c", "REQUEST l 5") == "OK l 1201-1205 offered none"
-    expect send("a", "HELLO {token_a}") == "OK North"
-    expect send("a", "REQUEST l 5") == "OK l 1206-1210 offered none"
-    expect send("b", "HELLO {token_b}") == "OK south tablet"
-  })
-}
 
 test "101 trenches take two pages, and the main sequence steps over them all" {
   with_empty_disk(() => {
