@@ -1,0 +1,24 @@
+// The values that several files' random tests draw. There are few of each, so that they often meet.
+import server/scenarios
+
+// The last is what a name looks like when it has been swapped with its token.
+pub table Name | spelling: Str {
+  north        | "north"
+  capital      | "North"
+  spaced       | "north tablet"
+  south        | "south"
+  secret       | "qqqqqqqqqqqqqqqqqqqqqqqqqqqqqqqq"
+}
+
+pub type Count = Int where 1 <= it <= 6
+
+pub type Pit = t1 | t2
+pub type Spot = Int where 1 <= it <= 24
+
+pub data Plot { pit: Pit, first: Spot, count: Count }
+
+pub fn numbers_from(first: Int, count: Int) -> List<Int> { List.filled_by(count, i => first + i) }
+
+pub fn Plot.numbers(self) -> List<Int> { numbers_from(@first, @count) }
+
+pub fn Plot.ends(self) -> Text { "{@first}-{@first + @count - 1}" }
