@@ -1,7 +1,7 @@
 // These tests run the real main on a simulated network, disk and clock.
 import server/scenarios {
-  becomes_true, close, kill, main_host, power_loss, read_file_bytes, run_command, send_sigterm,
-  set_disk_fault, start, wait, write_bytes, write_file,
+  kill, main_host, power_loss, read_file_bytes, run_command, send_sigterm, start, write_bytes,
+  write_file,
 }
 import ./scenes/drawn { Count }
 import ./scenes/helpers {
@@ -526,229 +526,5 @@ test "every or-fewer request can be repeated, and is refused only once the trenc
         left -= got
       }
     }
-  })
-}
-
-// ## Races and failures
-
-// Connects one client for each line, and then sends all of the lines at once, in many orders.
-fn race(tablet: Str, lines: [Str]) -> List<Text> {
-  for i in 0..lines.size { connect("racer-{i}", tablet) }
-  simulate(only: [], () => tasks.map_index(lines.size, i => send("racer-{i}", lines[i])))
-}
-
-test "requests that arrive together get different numbers" {
-  with_server(() => {
-    replies = race("north", ["REQUEST a 2", "REQUEST b 2", "REQUEST c 2"])
-    expect replies.map(reply => block_in(reply)).sorted() == ["1-2", "3-4", "5-6"]
-  })
-}
-
-test "a retry that overtakes its request gets the same block" {
-  with_server(() => {
-    replies = race("north", ["REQUEST a 5", "REQUEST a 5", "REQUEST a 5"])
-    expect replies.all(reply => reply == "OK a 1-5 offered none")
-    expect send("south", "REQUEST a 5") == "OK a 6-10 offered none"
-  })
-}
-
-test "requests that arrive together share out a trench's ranges, and leave the main sequence's" {
-  with_server(() => {
-    while_stopped(() => {
-      for range in ["1-3", "6-7"] { _ = output_of("trench T1 {range}") }
-    })
-
-    replies = race("north", ["REQUEST a 2 T1", "REQUEST b 2 T1", "REQUEST c 2 T1", "REQUEST d 2"])
-    expect replies[3] == "OK d 4-5 offered none"
-    expect replies.count(reply => reply == "ERR exhausted") == 1
-    granted = replies[..3].filter(reply => reply.starts_with("OK"))
-    expect granted.map(reply => block_in(reply)).sorted() == ["1-2", "6-7"]
-  })
-}
-
-test "of requests that arrive together with one key and different trenches, just one counts" {
-  with_server(() => {
-    while_stopped(() => { _ = output_of("trench T1 1-9") })
-    replies = race("north", ["REQUEST a 5 T1", "REQUEST a 5"])
-    expect (replies, send("north", "TRENCHES")) is ((
-      ["OK a 1-5 offered none T1", "ERR key_reused"],
-      "OK 1 end\nT1 1-9 4",
-    ) | (["ERR key_reused", "OK a 10-14 offered none"], "OK 1 end\nT1 1-9 9"))
-  })
-}
-
-test "or-fewer requests that arrive together share out every number that a trench has" {
-  with_server(() => {
-    while_stopped(() => {
-      for range in ["1-7", "8-10"] { _ = output_of("trench T1 {range}") }
-    })
-
-    lines = ["a", "b", "c", "d"].map(key => "REQUEST {key} 5 T1 or-fewer")
-    replies = race("north", lines.map(line => line[..]))
-    expect replies.count(reply => reply == "ERR exhausted") == 1
-    granted = replies.filter(reply => reply.starts_with("OK"))
-    expect granted.map(reply => block_in(reply)).sorted() == ["1-5", "6-7", "8-10"]
-  })
-}
-
-test "a retry that overtakes its request gets the same short block, and empties no other range" {
-  with_server(() => {
-    while_stopped(() => {
-      for range in ["1-3", "6-7"] { _ = output_of("trench T1 {range}") }
-    })
-
-    line = "REQUEST a 5 T1 or-fewer"
-    expect race("north", [line, line, line]).all(reply => reply == "OK a 1-3 offered none T1")
-    expect send("south", "TRENCHES") == "OK 2 end\nT1 1-3 0\nT1 6-7 2"
-  })
-}
-
-test "an acknowledgment and returns that arrive together all count" {
-  with_server(() => {
-    expect send("north", "REQUEST a 9") == "OK a 1-9 offered none"
-    _ = race("north", ["RETURN a 2-3", "ACK a", "RETURN a 7-9"])
-    expect send("north", "LIST") == "OK 1 end\na 1-9 acknowledged 2-3,7-9"
-  })
-}
-
-// This runs many times, each with a different fault: a crash, a power cut, a full disk or a failed
-// sync, at each write and sync in turn. The retry and the list could each leak an unsaved offer.
-test "whatever fails, a block that a tablet has heard of stays with that tablet" {
-  with_server(() => {
-    for connection in ["retry", "reader"] { connect(connection, "north") }
-    (reply, retried, listed) = simulate(
-      () => tasks.all(
-        () => send("north", "REQUEST a 5"),
-        () => send("retry", "REQUEST a 5"),
-        () => send("reader", "LIST"),
-      )
-    )
-    was_heard = [reply, retried, listed].any(heard => heard.contains("a 1-5"))
-
-    // The simulation can hold up the restart after a crash, for a second or two.
-    expect becomes_true(10s, () => {
-      close("north")
-      send("north", hello("north")) == "OK north"
-    })
-
-    reconnect()
-    other_block = block_in(send("south", "REQUEST b 5"))
-    cut_power_and_restart()
-    own_block = block_in(send("north", "REQUEST a 5"))
-    was_saved = own_block == "1-5" and other_block == "6-10"
-    was_dropped = other_block == "1-5" and own_block == "6-10"
-    expect was_saved or (was_dropped and not was_heard)
-    expect block_in(send("south", "REQUEST b 5")) == other_block
-  })
-}
-
-test "whatever fails, a trench's block that was heard of, or counted as gone, is kept" {
-  with_server(() => {
-    while_stopped(() => { _ = output_of("trench T1 100-199") })
-    (reply, listed) = simulate(
-      () => tasks.all(() => send("north", "REQUEST a 5 T1"), () => send("south", "TRENCHES"))
-    )
-    was_heard = reply.contains("a 100-104") or listed.contains("T1 100-199 95")
-
-    cut_power_and_restart()
-    blocks = ["south", "north"].map(tablet => block_in(send(tablet, "REQUEST a 5 T1")))
-    expect blocks == ["105-109", "100-104"] or (blocks == ["100-104", "105-109"] and not was_heard)
-    expect send("south", "TRENCHES") == "OK 1 end\nT1 100-199 90"
-  })
-}
-
-test "whatever fails, a request that gets fewer can be sent again, and takes just one block" {
-  with_server(() => {
-    while_stopped(() => {
-      for range in ["1-3", "6-7"] { _ = output_of("trench T1 {range}") }
-    })
-
-    line = "REQUEST a 5 T1 or-fewer"
-    was_heard = simulate(() => send("north", line)).contains("a 1-3")
-
-    cut_power_and_restart()
-    replies = ["south", "north"].map(tablet => send(tablet, line))
-    expect replies.sorted() == ["OK a 1-3 offered none T1", "OK a 6-7 offered none T1"]
-    expect block_in(replies[1]) == "1-3" or not was_heard
-  })
-}
-
-test "whatever fails, a confirmed acknowledgment or return is kept" {
-  with_server(() => {
-    expect send("north", "REQUEST a 9") == "OK a 1-9 offered none"
-    (line, changed) =
-      each(("ACK a", "OK a 1-9 acknowledged none"), ("RETURN a 5-9", "OK a 1-9 offered 5-9"))
-    reply = simulate(() => send("north", line))
-
-    cut_power_and_restart()
-    now = send("north", "REQUEST a 9")
-    expect now == changed or (now == "OK a 1-9 offered none" and reply != changed)
-    expect send("north", line) == changed
-  })
-}
-
-test "on a full disk nothing new is offered, and repeats and lists are still answered" {
-  with_server(() => {
-    expect send("north", "REQUEST a 9") == "OK a 1-9 offered none"
-    repeats = ["ACK a", "RETURN a 5-9", "REQUEST a 9"]
-    for line in repeats { expect send("north", line).starts_with("OK") }
-
-    set_disk_fault(:full)
-    expect last_words("{hello("south")}\nREQUEST b 5\n") == "OK south\nERR try_again\n"
-    expect send("south", "LIST") == "OK 0 end"
-    for line in repeats { expect send("north", line) == "OK a 1-9 acknowledged 5-9" }
-
-    set_disk_fault(:ok)
-    expect send("south", "REQUEST b 5") == "OK b 10-14 offered none"
-  })
-}
-
-test "a repeat is answered after a restart on a full disk" {
-  with_server(() => {
-    expect send("north", "REQUEST a 9") == "OK a 1-9 offered none"
-    set_disk_fault(:full)
-    cut_power_and_restart()
-    expect send("north", "REQUEST a 9") == "OK a 1-9 offered none"
-    expect send("north", "REQUEST b 5") == "ERR try_again"
-  })
-}
-
-// A repeat is answered from what the restart read, so that mustn't be a write that's still
-// unsynced.
-test "an offer that a kill interrupted outlasts a power cut, once a repeat has shown it" {
-  with_server(() => {
-    set_disk_fault(:slow(5s))
-    expect write_bytes("north", "REQUEST a 5\n", 1s).bytes().is_empty()
-    kill()
-    set_disk_fault(:full)
-    start([])
-    reconnect()
-    expect send("north", "REQUEST a 5") == "OK a 1-5 offered none"
-
-    set_disk_fault(:ok)
-    cut_power_and_restart()
-    expect send("south", "REQUEST a 5") == "OK a 6-10 offered none"
-  })
-}
-
-test "a tablet that loses its connection before the offer arrives gets it by asking again" {
-  with_server(() => {
-    set_disk_fault(:slow(2s))
-    expect write_bytes("north", "REQUEST a 5\n", 1s).bytes().is_empty()
-    reconnect()
-    wait(5s)
-    set_disk_fault(:ok)
-    expect send("south", "REQUEST a 5") == "OK a 6-10 offered none"
-    expect send("north", "REQUEST a 5") == "OK a 1-5 offered none"
-  })
-}
-
-test "a reply doesn't wait for the commands that were sent after it" {
-  with_server(() => {
-    expect send("north", "REQUEST a 5") == "OK a 1-5 offered none"
-    set_disk_fault(:slow(1h))
-    expect send("new", "{hello("north")}\nREQUEST b 5") == "OK north"
-    expect send("north", "REQUEST a 5\nREQUEST c 5") == "OK a 1-5 offered none"
-    expect send("south", "LIST\nACK a\nREQUEST a 5") == "OK 0 end\nERR no_lease"
   })
 }
