@@ -1,10 +1,10 @@
 // Setting ranges aside for trenches, and leasing from them.
-import server/scenarios { kill, power_loss, run_command, send_sigterm, start, write_bytes }
+import server/scenarios { kill, power_loss, send_sigterm, start, write_bytes }
 import ../protocol
 import ./drawn { Count }
 import ./helpers {
   block_in, connect, cut_power_and_restart, hello, last_words, output_of, reconnect, refusal_of,
-  send, while_stopped, with_empty_disk, with_server,
+  run_on_ledger, send, while_stopped, with_empty_disk, with_server,
 }
 
 with scenarios
@@ -35,7 +35,7 @@ fn lease_from_trenches() {
   expect send("south", "REQUEST b 5 t1") == "ERR no_trench"
   expect send("south", "REQUEST b 5 a/b") == "ERR bad_argument"
   expect send("south", "REQUEST b 5 T2") == "OK b 200-204 offered none T2"
-  expect run_command("--ledger ledger trench T3 300-399").exit_code == 3
+  _ = refusal_of("trench T3 300-399", exit_code: 3)
 }
 
 fn return_and_repeat() {
@@ -215,7 +215,7 @@ test "skipping past the last number gives up all that's left, and keeps the leas
 test "whatever fails, start-at skips the main sequence and every range, or none of them" {
   with_empty_disk(() => {
     for action in ["begin 1", "trench T1 10-19", "trench T2 20-29"] { _ = output_of(action) }
-    interrupted = simulate(() => run_command("--ledger ledger start-at 25"))
+    interrupted = simulate(() => run_on_ledger("start-at 25"))
     power_loss()
     start([])
     connect("north", "north")
@@ -268,7 +268,7 @@ test "a tablet can't set a range aside" {
 test "whatever fails, a range that was reported is kept" {
   with_empty_disk(() => {
     _ = output_of("begin 1")
-    interrupted = simulate(() => run_command("--ledger ledger trench T1 1-9"))
+    interrupted = simulate(() => run_on_ledger("trench T1 1-9"))
     power_loss()
     start([])
     connect("north", "north")

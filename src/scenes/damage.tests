@@ -1,12 +1,12 @@
 // Here the disk loses or changes what it had already synced, which no simulated fault does. These
 // tests show which damage is noticed, and that README.md's advice for the rest works.
 import server/scenarios {
-  kill, read_file_bytes, remove_file, run_command, send_sigterm, start, start_command, write_file,
+  kill, read_file_bytes, remove_file, send_sigterm, start, start_command, write_file,
 }
 import ./drawn { Count }
 import ./helpers {
-  block_in, connect, contents, no_ledger_message, output_of, reconnect, send, tablet_names,
-  while_stopped, with_empty_disk, with_server,
+  block_in, connect, contents, no_ledger_message, output_of, reconnect, refusal_of, send,
+  serve_action, tablet_names, while_stopped, with_empty_disk, with_server,
 }
 
 with scenarios
@@ -47,13 +47,7 @@ fn damage(path: Str, key: Str, how: Damage) {
 // No command takes the ledger, and an attempt doesn't pave the way for the next. Every way out
 // that the store suggests loses leases, so the message has to say how to keep the numbers unique.
 fn expect_refused_as_damaged() {
-  for action in [
-    "serve --listen 127.0.0.1:8090",
-    "start-at 1000",
-    "trench T3 300-399",
-    "begin 1",
-    "serve --listen 127.0.0.1:8090",
-  ] {
+  for action in [serve_action, "start-at 1000", "trench T3 300-399", "begin 1", serve_action] {
     attempt = start_command("--ledger ledger {action}")
     expect attempt.wait_for_exit(10s) == 4
     expect attempt.stderr().contains("before you serve, run start-at")
@@ -89,9 +83,8 @@ test "a ledger that has lost both of its files is taken for none, and has to be 
       if is_removed { remove_file(path) } else { write_file(path, "") }
     }
 
-    attempt = run_command("--ledger ledger {each("serve --listen 127.0.0.1:8090", "start-at 9")}")
-    expect attempt.exit_code == 2 and attempt.stderr.ends_with(no_ledger_message)
-    expect run_command("--ledger ledger begin 1000").exit_code == 0
+    expect refusal_of(each(serve_action, "start-at 9")).ends_with(no_ledger_message)
+    _ = output_of("begin 1000")
     start([])
     reconnect()
     expect send("south", "REQUEST a 10") == "OK a 1000-1009 offered none"
@@ -100,7 +93,7 @@ test "a ledger that has lost both of its files is taken for none, and has to be 
 
 // Follows README.md's advice for a ledger that has lost north's last two leases.
 fn expect_recovery_by_skipping_ahead() {
-  expect run_command("--ledger ledger start-at 1000").exit_code == 0
+  _ = output_of("start-at 1000")
   start([])
   reconnect()
   expect send("south", "REQUEST a 10") == "OK a 1000-1009 offered none"
@@ -121,9 +114,8 @@ test "after a kill, losing the ledger's end isn't refused, and start-at skips th
 test "a ledger that's refused as cut short can go on without state.end, by skipping ahead" {
   with_stopped_server(was_killed: false, path => {
     damage(path, "second", :cut_off)
-    refused = run_command("--ledger ledger start-at 1000")
-    expect refused.exit_code == 4 and refused.stderr.contains("cut short")
-    expect refused.stderr.contains("before you serve, run start-at")
+    message = refusal_of("start-at 1000", exit_code: 4)
+    expect message.contains("cut short") and message.contains("before you serve, run start-at")
     remove_file("ledger/state.end")
     expect_recovery_by_skipping_ahead()
   })

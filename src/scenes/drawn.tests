@@ -1,5 +1,4 @@
 // The values that several files' random tests draw. There are few of each, so that they often meet.
-import server/scenarios
 
 // The last is what a name looks like when it has been swapped with its token.
 pub table Name | spelling: Str {

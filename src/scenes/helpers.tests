@@ -15,7 +15,7 @@ pub const usual_tablets = "TABLETS=north:the-token-of-north,south:the-token-of-s
 // after it.
 pub fn with_server(scene: fn()) {
   with_empty_disk(() => {
-    expect run_command("--ledger ledger begin 1").exit_code == 0
+    _ = output_of("begin 1")
     start([])
     for tablet in tablet_names { connect(tablet, tablet) }
     scene()
@@ -71,17 +71,24 @@ pub fn block_in(reply: Str) -> Text { reply.words().get(2) else panic("the reply
 
 // ## Commands on the ledger
 
-// Runs a command on the ledger, which has to succeed. Returns what it printed.
-pub fn output_of(action: Str) -> Text {
-  done = run_command("--ledger ledger {action}")
+pub const serve_action = "serve --listen 127.0.0.1:8090"
+
+// Runs a command, such as "begin 1", and waits for it to end.
+pub fn run_on_ledger(action: Str, folder: Str = "ledger") -> scenarios.CommandResult {
+  run_command("--ledger {folder} {action}")
+}
+
+// Runs a command that has to succeed. Returns what it printed.
+pub fn output_of(action: Str, folder: Str = "ledger") -> Text {
+  done = run_on_ledger(action, folder)
   expect done.exit_code == 0
   done.stdout
 }
 
-// Runs a command on the ledger, which has to exit with 2 and print nothing. Returns its message.
-pub fn refusal_of(action: Str) -> Text {
-  attempt = run_command("--ledger ledger {action}")
-  expect attempt.exit_code == 2 and attempt.stdout == ""
+// Runs a command that has to exit with this code and print nothing. Returns its message.
+pub fn refusal_of(action: Str, folder: Str = "ledger", exit_code: Int = 2) -> Text {
+  attempt = run_on_ledger(action, folder)
+  expect attempt.exit_code == exit_code and attempt.stdout == ""
   attempt.stderr
 }
 
@@ -97,7 +104,7 @@ pub fn while_stopped(commands: fn()) {
 // listen.
 pub fn serve_with(setting: Str) -> scenarios.HostProcess {
   variable = "TABLETS={shlex.join([setting])}"
-  server = start_command("{variable} --ledger ledger serve --listen 127.0.0.1:8090")
+  server = start_command("{variable} --ledger ledger {serve_action}")
   _ = server.wait_for_exit(5s)
   server
 }

@@ -1,8 +1,6 @@
 // Who can sign in, and which settings of TABLETS the server starts with.
 import json
-import server/scenarios {
-  checkpoint, count_writes_containing, run_command, send_sigterm, set_disk_fault, start,
-}
+import server/scenarios { checkpoint, count_writes_containing, send_sigterm, set_disk_fault, start }
 import ./drawn { Name }
 import ./helpers {
   block_in, connect, hello, last_words, output_of, send, serve_with, with_empty_disk, with_server,
@@ -35,7 +33,7 @@ test "a tablet that's given a new token keeps its leases, and the old token stop
 test "a token is never logged or saved, whether it's right, wrong or sent out of place" {
   with_empty_disk(() => {
     since = checkpoint()
-    expect run_command("--ledger ledger begin 1").exit_code == 0
+    _ = output_of("begin 1")
     start([])
     connect("north", "north")
     expect send("north", "REQUEST a-saved-key 5") == "OK a-saved-key 1-5 offered none"
@@ -79,7 +77,7 @@ test "a name and a token that are swapped are refused, and neither is shown" {
 
 test "the server doesn't start with a token that has a space or is over 250 bytes" {
   with_empty_disk(() => {
-    expect run_command("--ledger ledger begin 1").exit_code == 0
+    _ = output_of("begin 1")
     token = each("red barrow seven trowels", "q".repeat(251)[..], "é".repeat(126)[..])
     server = serve_with("north:{token},south:the-token-of-south")
     expect server.stdout() == "" and server.exit_code() == some(2)
@@ -138,7 +136,7 @@ test "a token of 16 bytes signs in, even if that's only 8 letters" {
 
 test "a token of 250 bytes signs in, whichever way its line ends" {
   with_empty_disk(() => {
-    expect run_command("--ledger ledger begin 1").exit_code == 0
+    _ = output_of("begin 1")
     north = "q".repeat(250)
     south = "é".repeat(125)
     start(["TABLETS=north:{north},south:{south}"])
@@ -150,7 +148,7 @@ test "a token of 250 bytes signs in, whichever way its line ends" {
 
 test "a malformed setting is refused without showing a token" {
   with_empty_disk(() => {
-    expect run_command("--ledger ledger begin 1").exit_code == 0
+    _ = output_of("begin 1")
     server = serve_with(
       each(
         `{"barrow": "north"`,

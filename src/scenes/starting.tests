@@ -1,13 +1,11 @@
 // The commands `begin` and `start-at`, and folders that have no ledger or one that's in use.
 import tasks
 import server/saved_state
-import server/scenarios {
-  main_host, power_loss, read_file_bytes, run_command, send_sigterm, start, write_file,
-}
+import server/scenarios { main_host, power_loss, read_file_bytes, send_sigterm, start, write_file }
 import ../ledger { database }
 import ./helpers {
-  connect, hello, last_words, no_ledger_message, output_of, reconnect, refusal_of, send,
-  tablet_names, with_empty_disk, with_server,
+  connect, hello, last_words, no_ledger_message, output_of, reconnect, refusal_of, run_on_ledger,
+  send, serve_action, tablet_names, with_empty_disk, with_server,
 }
 
 with scenarios
@@ -16,10 +14,8 @@ with scenarios
 
 test "a dig can start after the numbers that it has used on paper" {
   with_empty_disk(() => {
-    expect run_command("--ledger ledger begin {each("0", "1000000000")}").exit_code == 2
-    begun = run_command("--ledger ledger begin 4001")
-    expect begun.exit_code == 0
-    expect begun.stdout == "began a new ledger, and its first block starts at 4001\n"
+    _ = refusal_of("begin {each("0", "1000000000")}")
+    expect output_of("begin 4001") == "began a new ledger, and its first block starts at 4001\n"
     start([])
     connect("north", "north")
     expect send("north", "REQUEST a 50") == "OK a 4001-4050 offered none"
@@ -28,7 +24,7 @@ test "a dig can start after the numbers that it has used on paper" {
 
 test "a dig can begin at the last number" {
   with_empty_disk(() => {
-    expect run_command("--ledger ledger begin 999999999").exit_code == 0
+    _ = output_of("begin 999999999")
     start([])
     connect("north", "north")
     expect send("north", "REQUEST a 2") == "ERR exhausted"
@@ -38,15 +34,13 @@ test "a dig can begin at the last number" {
 
 fn expect_begun_already() {
   for number in [101, 1, 5000, 999_999_999] {
-    attempt = run_command("--ledger ledger begin {number}")
-    expect attempt.exit_code == 2 and attempt.stdout == ""
-    expect attempt.stderr.contains("that folder has a ledger already")
+    expect refusal_of("begin {number}").contains("that folder has a ledger already")
   }
 }
 
 test "a ledger can't be begun again at any number, whether or not it has leased anything" {
   with_empty_disk(() => {
-    expect run_command("--ledger ledger begin 101").exit_code == 0
+    _ = output_of("begin 101")
     expect_begun_already()
     start([])
     for tablet in tablet_names { connect(tablet, tablet) }
@@ -64,10 +58,8 @@ test "a ledger can't be begun again at any number, whether or not it has leased 
 test "of two begins at once, just one begins the ledger" {
   with_empty_disk(() => {
     firsts = [100, 200]
-    codes = simulate(
-      only: [],
-      () => tasks.map(firsts, first => run_command("--ledger ledger begin {first}").exit_code),
-    )
+    codes =
+      simulate(only: [], () => tasks.map(firsts, first => run_on_ledger("begin {first}").exit_code))
     expect codes.sorted() is [0, 2 | 3]
 
     first = firsts[codes.find(0) else panic("neither began it")]
@@ -79,9 +71,9 @@ test "of two begins at once, just one begins the ledger" {
 
 test "whatever fails, a begin is either saved or can be run again" {
   with_empty_disk(() => {
-    interrupted = simulate(() => run_command("--ledger ledger begin 101"))
+    interrupted = simulate(() => run_on_ledger("begin 101"))
     power_loss()
-    again = run_command("--ledger ledger begin 101")
+    again = run_on_ledger("begin 101")
     was_saved = again.stderr.contains("has a ledger already")
     expect was_saved or (again.exit_code == 0 and interrupted.stdout == "")
     start([])
@@ -100,17 +92,15 @@ test "a tablet can't begin a ledger" {
 
 test "a mistyped folder doesn't start the numbers again, however often it's tried" {
   with_server(() => {
+    expect send("north", "REQUEST a 50") == "OK a 1-50 offered none"
     send_sigterm()
-    action =
-      each("serve --listen 127.0.0.1:8090", "start-at 1", "start-at 1000", "trench T3 300-399")
+    action = each(serve_action, "start-at 1", "start-at 1000", "trench T3 300-399")
     for _ in 0..2 {
-      attempt = run_command("--ledger legder {action}")
-      expect attempt.exit_code == 2 and attempt.stdout == ""
-      expect attempt.stderr == no_ledger_message
+      expect refusal_of(action, folder: "legder") == no_ledger_message
     }
 
     expect main_host().edit_disk(disk => not disk.is_folder("legder"))
-    expect run_command("--ledger legder begin 1").exit_code == 0
+    _ = output_of("begin 1", folder: "legder")
   })
 }
 
@@ -118,8 +108,7 @@ test "a path to some other folder or to a file gets the same advice, and nothing
   with_empty_disk(() => {
     write_file("photos/wall.jpg", "a wall")
     path = each("photos", "photos/wall.jpg")
-    attempt = run_command("--ledger {path} {each("serve --listen 127.0.0.1:8090", "start-at 9")}")
-    expect attempt.exit_code == 2 and attempt.stderr == no_ledger_message
+    expect refusal_of(each(serve_action, "start-at 9"), folder: path) == no_ledger_message
     expect main_host().edit_disk(disk => disk.files.keys()) == ["photos/wall.jpg"]
   })
 }
@@ -133,26 +122,11 @@ test "a store in which no ledger was begun isn't a ledger" {
   with_empty_disk(() => {
     main_host().run_function(() => open_and_close() catch e { panic("{e}") })
     expect read_file_bytes("ledger/state.0") is not none
-    for action in [
-      "start-at 1000",
-      "trench T3 300-399",
-      "serve --listen 127.0.0.1:8090",
-      "start-at 1",
-    ] {
-      attempt = run_command("--ledger ledger {action}")
-      expect attempt.exit_code == 2 and attempt.stdout == "" and attempt.stderr == no_ledger_message
+    for action in ["start-at 1000", "trench T3 300-399", serve_action, "start-at 1"] {
+      expect refusal_of(action) == no_ledger_message
     }
 
-    expect run_command("--ledger ledger begin 1").exit_code == 0
-  })
-}
-
-test "skipping ahead in a mistyped folder is refused, and isn't reported as done" {
-  with_server(() => {
-    expect send("north", "REQUEST a 50") == "OK a 1-50 offered none"
-    send_sigterm()
-    attempt = run_command("--ledger legder start-at 1000")
-    expect attempt.stdout == "" and attempt.exit_code == 2
+    _ = output_of("begin 1")
   })
 }
 
@@ -162,13 +136,9 @@ test "a ledger can skip ahead and keep its leases, but can't go back" {
   with_server(() => {
     expect send("north", "REQUEST a 50") == "OK a 1-50 offered none"
     send_sigterm()
-    back = run_command("--ledger ledger start-at 50")
-    expect back.exit_code == 2 and back.stderr.contains("already at 51")
-    ahead = run_command("--ledger ledger start-at 1000")
-    expect ahead.exit_code == 0 and ahead.stdout == "the next block starts at 1000\n"
-    for number in [999, 0, 1_000_000_001] {
-      expect run_command("--ledger ledger start-at {number}").exit_code == 2
-    }
+    expect refusal_of("start-at 50").contains("already at 51")
+    expect output_of("start-at 1000") == "the next block starts at 1000\n"
+    for number in [999, 0, 1_000_000_001] { _ = refusal_of("start-at {number}") }
 
     start([])
     reconnect()
@@ -200,7 +170,7 @@ test "a second process can't use a ledger that's being served" {
       "begin 1000",
       "trench T3 300-399",
     )
-    expect run_command("--ledger ledger {action}").exit_code == 3
+    _ = refusal_of(action, exit_code: 3)
     expect send("north", "REQUEST a 50") == "OK a 1-50 offered none"
   })
 }
