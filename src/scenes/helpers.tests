@@ -9,7 +9,7 @@ import ../main
 // ## Setting the scene
 
 pub const tablet_names: List<Text> = ["north", "south"]
-pub const usual_tablets = "TABLETS=north:the-token-of-north,south:the-token-of-south"
+pub const usual_tablets = "north:the-token-of-north,south:the-token-of-south"
 
 // Starts the server on a new ledger, and runs the scene with a connection for each tablet, named
 // after it.
@@ -26,7 +26,14 @@ pub fn with_empty_disk(scene: fn()) {
   scenarios.run(
     main.main,
     autostart: false,
-    settings: [usual_tablets, "--ledger", "ledger", "serve", "--listen", "127.0.0.1:8090"],
+    settings: [
+      "TABLETS={usual_tablets}",
+      "--ledger",
+      "ledger",
+      "serve",
+      "--listen",
+      "127.0.0.1:8090",
+    ],
     scene,
   )
 }
@@ -107,6 +114,13 @@ pub fn serve_with(setting: Str) -> scenarios.HostProcess {
   server = start_command("{variable} --ledger ledger {serve_action}")
   _ = server.wait_for_exit(5s)
   server
+}
+
+// The server has to exit with this code before it listens. Returns all that it logged.
+pub fn refusal_with(setting: Str, exit_code: Int = 2) -> Text {
+  server = serve_with(setting)
+  expect server.stdout() == "" and server.exit_code() == some(exit_code)
+  server.stderr()
 }
 
 pub const no_ledger_message =

@@ -1,7 +1,7 @@
 // Ledgers that an older version wrote, or was forced to start on.
 import server/rules
 import server/saved_state
-import server/scenarios { kill, main_host, start, start_command, write_file }
+import server/scenarios { kill, main_host, start, write_file }
 import server/store
 import ../lease { Lease }
 import ../numbers { Key, NextNumber, Range, Tablet, Trench }
@@ -9,8 +9,8 @@ import ../protocol
 import ../trenches { TrenchRange }
 import ./drawn { Count, Name, Pit, Plot, Spot, numbers_from }
 import ./helpers {
-  block_in, connect, output_of, reconnect, send, tablet_names, usual_tablets, while_stopped,
-  with_empty_disk,
+  block_in, connect, output_of, reconnect, refusal_with, send, tablet_names, usual_tablets,
+  while_stopped, with_empty_disk,
 }
 
 with scenarios
@@ -60,18 +60,16 @@ test "a ledger from before or-fewer opens, and its leases answer only their own 
 const ledger_forced_back = embed "../../test/forced-back/"
 
 fn expect_not_served(highest: Int, tablets: Str = usual_tablets) {
-  server = start_command("{tablets} --ledger ledger serve --listen 127.0.0.1:8090")
-  _ = server.wait_for_exit(5s)
-  expect server.stdout() == "" and server.exit_code() == some(4)
-  expect server.stderr().contains("the highest is {highest}.")
-  expect server.stderr().contains("run start-at well above any that a tablet could hold")
+  message = refusal_with(tablets, exit_code: 4)
+  expect message.contains("the highest is {highest}.")
+  expect message.contains("run start-at well above any that a tablet could hold")
 }
 
 test "a ledger that an older version was forced onto isn't served until it has skipped its leases" {
   with_empty_disk(() => {
     for (name, bytes) in ledger_forced_back { write_file("ledger/{name}", bytes) }
     for _ in 0..2 { expect_not_served(highest: 10) }
-    expect_not_served(highest: 10, tablets: "TABLETS=south:the-token-of-south")
+    expect_not_served(highest: 10, tablets: "south:the-token-of-south")
 
     expect output_of("trench T1 1-100") == "trench T1 has 1-100, with 100 left\n"
     expect_not_served(highest: 10)

@@ -3,7 +3,8 @@ import json
 import server/scenarios { checkpoint, count_writes_containing, send_sigterm, set_disk_fault, start }
 import ./drawn { Name }
 import ./helpers {
-  block_in, connect, hello, last_words, output_of, send, serve_with, with_empty_disk, with_server,
+  block_in, connect, hello, last_words, output_of, refusal_with, send, serve_with, with_empty_disk,
+  with_server,
 }
 
 with scenarios
@@ -53,13 +54,6 @@ test "a token is never logged or saved, whether it's right, wrong or sent out of
 
 // ## The check before listening
 
-// The server has to exit with 2 before it listens. Returns all that it logged.
-fn refusal_with(setting: Str) -> Text {
-  server = serve_with(setting)
-  expect server.stdout() == "" and server.exit_code() == some(2)
-  server.stderr()
-}
-
 const token_a = "a".repeat(32)
 const token_b = "b".repeat(32)
 const token_c = "c".repeat(32)
@@ -79,12 +73,9 @@ test "the server doesn't start with a token that has a space or is over 250 byte
   with_empty_disk(() => {
     _ = output_of("begin 1")
     token = each("red barrow seven trowels", "q".repeat(251)[..], "é".repeat(126)[..])
-    server = serve_with("north:{token},south:the-token-of-south")
-    expect server.stdout() == "" and server.exit_code() == some(2)
-    expect server.stderr().contains("entry 1") and server.stderr().contains("250 bytes")
-    for part in ["north", "barrow", "qq", "é", "the-token-of"] {
-      expect not server.stderr().contains(part)
-    }
+    message = refusal_with("north:{token},south:the-token-of-south")
+    expect message.contains("entry 1") and message.contains("250 bytes")
+    for part in ["north", "barrow", "qq", "é", "the-token-of"] { expect not message.contains(part) }
   })
 }
 
@@ -149,7 +140,7 @@ test "a token of 250 bytes signs in, whichever way its line ends" {
 test "a malformed setting is refused without showing a token" {
   with_empty_disk(() => {
     _ = output_of("begin 1")
-    server = serve_with(
+    message = refusal_with(
       each(
         `{"barrow": "north"`,
         `{barrow: north}`,
@@ -161,9 +152,8 @@ test "a malformed setting is refused without showing a token" {
         "barrow,north:red barrow",
       )
     )
-    expect server.exit_code() == some(2) and server.stdout() == ""
-    expect server.stderr().contains("TABLETS") and not server.stderr().contains("barrow")
-    expect server.stderr().contains("name:token pairs")
+    expect message.contains("TABLETS") and not message.contains("barrow")
+    expect message.contains("name:token pairs")
   })
 }
 
