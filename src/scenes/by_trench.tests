@@ -1,10 +1,10 @@
 // Setting ranges aside for trenches, and leasing from them.
-import server/scenarios { kill, power_loss, send_sigterm, start, write_bytes }
+import server/scenarios { kill, power_loss, send_sigterm, write_bytes }
 import ../protocol
 import ./drawn { Count }
 import ./helpers {
-  block_in, connect, cut_power_and_restart, hello, last_words, output_of, reconnect, refusal_of,
-  run_on_ledger, send, while_stopped, with_empty_disk, with_server,
+  block_in, cut_power_and_restart, hello, last_words, output_of, refusal_of, run_on_ledger, send,
+  start_and_connect, start_and_reconnect, while_stopped, with_new_ledger, with_server,
 }
 
 with scenarios
@@ -65,8 +65,7 @@ fn give_a_trench_more_after_a_kill() {
   _ = refusal_of("trench T5 91-99")
   expect output_of("trench T1 100-199") == "trench T1 has 100-199, with 10 left\n"
   _ = output_of("trench T1 1100-1199")
-  start([])
-  reconnect()
+  start_and_reconnect()
   expect send("south", "REQUEST c 11 T1") == "OK c 1100-1110 offered none T1"
   expect send("south", "REQUEST e 4 T1") == "OK e 190-193 offered none T1"
   expect send("south", "TRENCHES")
@@ -136,8 +135,7 @@ fn be_refused_despite_or_fewer() {
 
 fn take_the_last_numbers_after_a_kill() {
   kill()
-  start([])
-  reconnect()
+  start_and_reconnect()
   expect send("north", "ACK k") == "OK k 1400-1407 acknowledged none T2"
   expect send("south", "REQUEST i 3 T2 or-fewer") == "OK i 1303-1304 offered none T2"
 }
@@ -161,11 +159,9 @@ test "a dig is numbered by trench" { with_server(() => number_a_dig_by_trench())
 // ## Ranges
 
 test "101 trenches take two pages, and the main sequence steps over them all" {
-  with_empty_disk(() => {
-    _ = output_of("begin 1")
+  with_new_ledger(() => {
     for i in 1..=101 { _ = output_of("trench t{i} {i}00-{i}99") }
-    start([])
-    connect("north", "north")
+    start_and_connect()
     lines = List.filled_by(100, i => "t{i + 1} {i + 1}00-{i + 1}99 100")
     expect send("north", "TRENCHES") == "OK 100 more\n{lines.join("\n")}"
     expect send("north", "TRENCHES 10000") == "OK 1 end\nt101 10100-10199 100"
@@ -175,8 +171,8 @@ test "101 trenches take two pages, and the main sequence steps over them all" {
 }
 
 test "on a ledger with ranges, start-at prints each one that lost numbers" {
-  with_empty_disk(() => {
-    for action in ["begin 1", "trench T2 200-299", "trench T3 300-399", "trench T1 100-199"] {
+  with_new_ledger(() => {
+    for action in ["trench T2 200-299", "trench T3 300-399", "trench T1 100-199"] {
       _ = output_of(action)
     }
 
@@ -213,12 +209,11 @@ test "skipping past the last number gives up all that's left, and keeps the leas
 }
 
 test "whatever fails, start-at skips the main sequence and every range, or none of them" {
-  with_empty_disk(() => {
-    for action in ["begin 1", "trench T1 10-19", "trench T2 20-29"] { _ = output_of(action) }
+  with_new_ledger(() => {
+    for action in ["trench T1 10-19", "trench T2 20-29"] { _ = output_of(action) }
     interrupted = simulate(() => run_on_ledger("start-at 25"))
     power_loss()
-    start([])
-    connect("north", "north")
+    start_and_connect()
     found = (send("north", "TRENCHES"), block_in(send("north", "REQUEST a 1")))
     expect found == ("OK 2 end\nT1 10-19 0\nT2 20-29 5", "30-30")
       or (found == ("OK 2 end\nT1 10-19 10\nT2 20-29 10", "1-1") and interrupted.stdout == "")
@@ -238,8 +233,7 @@ test "a trench can be given its own range again, even after the main sequence ha
 }
 
 test "whatever could be a key can name a trench, and is printed as it is" {
-  with_empty_disk(() => {
-    _ = output_of("begin 1")
+  with_new_ledger(() => {
     name = each("k".repeat(64)[..], "-north", "7", "none", "A_b.9")
     expect output_of("trench {name} 1-999999999")
       == "trench {name} has 1-999999999, with 999999999 left\n"
@@ -266,12 +260,10 @@ test "a tablet can't set a range aside" {
 }
 
 test "whatever fails, a range that was reported is kept" {
-  with_empty_disk(() => {
-    _ = output_of("begin 1")
+  with_new_ledger(() => {
     interrupted = simulate(() => run_on_ledger("trench T1 1-9"))
     power_loss()
-    start([])
-    connect("north", "north")
+    start_and_connect()
     block = block_in(send("north", "REQUEST a 1"))
     expect block == "10-10" or (block == "1-1" and interrupted.stdout == "")
   })

@@ -1,12 +1,12 @@
 // Here the disk loses or changes what it had already synced, which no simulated fault does. These
 // tests show which damage is noticed, and that README.md's advice for the rest works.
 import server/scenarios {
-  kill, read_file_bytes, remove_file, send_sigterm, start, start_command, write_file,
+  kill, read_file_bytes, remove_file, send_sigterm, start_command, write_file,
 }
 import ./drawn { Count }
 import ./helpers {
-  block_in, connect, contents, no_ledger_message, output_of, reconnect, refusal_of, send,
-  serve_action, tablet_names, while_stopped, with_empty_disk, with_server,
+  block_in, contents, no_ledger_message, output_of, put_ledger, refusal_of, send, serve_action,
+  start_and_connect, start_and_reconnect, while_stopped, with_empty_disk, with_server,
 }
 
 with scenarios
@@ -85,8 +85,7 @@ test "a ledger that has lost both of its files is taken for none, and has to be 
 
     expect refusal_of(each(serve_action, "start-at 9")).ends_with(no_ledger_message)
     _ = output_of("begin 1000")
-    start([])
-    reconnect()
+    start_and_reconnect()
     expect send("south", "REQUEST a 10") == "OK a 1000-1009 offered none"
   })
 }
@@ -94,8 +93,7 @@ test "a ledger that has lost both of its files is taken for none, and has to be 
 // Follows README.md's advice for a ledger that has lost north's last two leases.
 fn expect_recovery_by_skipping_ahead() {
   _ = output_of("start-at 1000")
-  start([])
-  reconnect()
+  start_and_reconnect()
   expect send("south", "REQUEST a 10") == "OK a 1000-1009 offered none"
   expect send("north", "LIST") == "OK 1 end\nfirst 1-10 offered none"
   expect send("north", "ACK second") == "ERR no_lease"
@@ -123,23 +121,27 @@ test "a ledger that's refused as cut short can go on without state.end, by skipp
 
 // ## A restored copy
 
-fn ledger_files() -> List<(Text, List<u8>)> {
-  ["state.0", "state.1", "state.end"].map(name => (Text(name), contents("ledger/{name}")))
+data Backup { files: List<(Text, List<u8>)> }
+
+fn back_up() -> Backup {
+  names = ["state.0", "state.1", "state.end"]
+  Backup { files: names.map(name => (Text(name), contents("ledger/{name}"))) }
 }
+
+fn Backup.restore(self) { put_ledger(@files.map(file => (file.0[..], file.1[..]))) }
 
 test "a restored copy carries on as README.md says, and issues none of the forgotten numbers" {
   with_server(() => {
     send_sigterm()
     _ = output_of("trench T1 100-199")
-    old_copy = ledger_files()
+    old_copy = back_up()
     _ = output_of("trench T2 200-299")
-    start([])
-    reconnect()
+    start_and_reconnect()
     expect send("north", "REQUEST a 20 T1") == "OK a 100-119 offered none T1"
     expect send("north", "REQUEST b 20 T2") == "OK b 200-219 offered none T2"
 
     while_stopped(() => {
-      for (name, bytes) in old_copy { write_file("ledger/{name}", bytes) }
+      old_copy.restore()
       for action in ["trench T2 200-299", "start-at 1000", "trench T1 1100-1199"] {
         _ = output_of(action)
       }
@@ -164,13 +166,12 @@ test "whatever a restored copy has forgotten, skipping to just after it issues n
     _ = output_of("begin {after - count}")
     if is_in_trench { _ = output_of("trench TOP {after - count}-999999999") }
     trench = if is_in_trench { " TOP" } else { "" }
-    old_copy = ledger_files()
-    start([])
-    for tablet in tablet_names { connect(tablet, tablet) }
+    old_copy = back_up()
+    start_and_connect()
     expect block_in(send("north", "REQUEST a {count}{trench}")) == "{after - count}-{after - 1}"
 
     while_stopped(() => {
-      for (name, bytes) in old_copy { write_file("ledger/{name}", bytes) }
+      old_copy.restore()
       _ = output_of("start-at {after}")
     })
 

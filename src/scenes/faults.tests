@@ -1,9 +1,9 @@
 // Crashes, power cuts and a disk that is full, failing or slow, while tablets are being served.
 import tasks
-import server/scenarios { becomes_true, close, kill, set_disk_fault, start, wait, write_bytes }
+import server/scenarios { becomes_true, close, kill, set_disk_fault, wait, write_bytes }
 import ./helpers {
   block_in, connect, cut_power_and_restart, hello, last_words, output_of, reconnect, send,
-  while_stopped, with_server,
+  start_and_reconnect, while_stopped, with_server,
 }
 
 with scenarios
@@ -118,8 +118,7 @@ test "an offer that a kill interrupted outlasts a power cut, once a repeat has s
     expect write_bytes("north", "REQUEST a 5\n", 1s).bytes().is_empty()
     kill()
     set_disk_fault(:full)
-    start([])
-    reconnect()
+    start_and_reconnect()
     expect send("north", "REQUEST a 5") == "OK a 1-5 offered none"
 
     set_disk_fault(:ok)

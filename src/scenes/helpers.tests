@@ -3,21 +3,28 @@
 import shlex
 import server/scenarios {
   close, power_loss, read_file_bytes, run_command, send_sigterm, start, start_command, write_bytes,
+  write_file,
 }
 import ../main
 
 // ## Setting the scene
 
-pub const tablet_names: List<Text> = ["north", "south"]
+const tablet_names: List<Text> = ["north", "south"]
 pub const usual_tablets = "north:the-token-of-north,south:the-token-of-south"
 
 // Starts the server on a new ledger, and runs the scene with a connection for each tablet, named
 // after it.
 pub fn with_server(scene: fn()) {
+  with_new_ledger(() => {
+    start_and_connect()
+    scene()
+  })
+}
+
+// Runs the scene on a ledger that has been begun at 1, and isn't being served.
+pub fn with_new_ledger(scene: fn()) {
   with_empty_disk(() => {
     _ = output_of("begin 1")
-    start([])
-    for tablet in tablet_names { connect(tablet, tablet) }
     scene()
   })
 }
@@ -53,10 +60,20 @@ pub fn reconnect() {
   }
 }
 
-pub fn cut_power_and_restart() {
-  power_loss()
+// This is for a scene's first start, when there are no old connections to close.
+pub fn start_and_connect() {
+  start([])
+  for tablet in tablet_names { connect(tablet, tablet) }
+}
+
+pub fn start_and_reconnect() {
   start([])
   reconnect()
+}
+
+pub fn cut_power_and_restart() {
+  power_loss()
+  start_and_reconnect()
 }
 
 // Sends a line on the named connection, which stays open. Returns the reply without its last line
@@ -103,8 +120,7 @@ pub fn refusal_of(action: Str, folder: Str = "ledger", exit_code: Int = 2) -> Te
 pub fn while_stopped(commands: fn()) {
   send_sigterm()
   commands()
-  start([])
-  reconnect()
+  start_and_reconnect()
 }
 
 // Starts the server on the ledger with this as TABLETS, and returns it once it's had time to
@@ -131,3 +147,8 @@ pub const no_ledger_message =
 // ## Files
 
 pub fn contents(path: Str) -> List<u8> { read_file_bytes(path) else panic("the file isn't there") }
+
+// Writes a saved ledger's files to the folder, over any that are there.
+pub fn put_ledger(files: [(Str, [u8])]) {
+  for (name, bytes) in files { write_file("ledger/{name}", bytes) }
+}

@@ -1,7 +1,7 @@
 // Ledgers that an older version wrote, or was forced to start on.
 import server/rules
 import server/saved_state
-import server/scenarios { kill, main_host, start, write_file }
+import server/scenarios { kill, main_host }
 import server/store
 import ../lease { Lease }
 import ../numbers { Key, NextNumber, Range, Tablet, Trench }
@@ -9,8 +9,8 @@ import ../protocol
 import ../trenches { TrenchRange }
 import ./drawn { Count, Name, Pit, Plot, Spot, numbers_from }
 import ./helpers {
-  block_in, connect, output_of, reconnect, refusal_with, send, tablet_names, usual_tablets,
-  while_stopped, with_empty_disk,
+  block_in, output_of, put_ledger, refusal_with, send, start_and_connect, start_and_reconnect,
+  usual_tablets, while_stopped, with_empty_disk,
 }
 
 with scenarios
@@ -22,9 +22,8 @@ const ledger_before_trenches = embed "../../test/before-trenches/"
 
 test "a ledger from before trenches opens with none, and can be given the last numbers" {
   with_empty_disk(() => {
-    for (name, bytes) in ledger_before_trenches { write_file("ledger/{name}", bytes) }
-    start([])
-    for tablet in tablet_names { connect(tablet, tablet) }
+    put_ledger(ledger_before_trenches)
+    start_and_connect()
     expect send("north", "TRENCHES") == "OK 0 end"
     while_stopped(() => { _ = output_of("trench top 999999995-999999999") })
     expect send("north", "REQUEST old 1") == "OK old 999999989-999999989 offered none"
@@ -41,9 +40,8 @@ const ledger_before_or_fewer = embed "../../test/before-or-fewer/"
 
 test "a ledger from before or-fewer opens, and its leases answer only their own counts" {
   with_empty_disk(() => {
-    for (name, bytes) in ledger_before_or_fewer { write_file("ledger/{name}", bytes) }
-    start([])
-    connect("north", "north")
+    put_ledger(ledger_before_or_fewer)
+    start_and_connect()
     for arguments in ["6 T1", "6 T1 or-fewer"] {
       expect send("north", "REQUEST old {arguments}") == "OK old 100-105 offered none T1"
     }
@@ -67,7 +65,7 @@ fn expect_not_served(highest: Int, tablets: Str = usual_tablets) {
 
 test "a ledger that an older version was forced onto isn't served until it has skipped its leases" {
   with_empty_disk(() => {
-    for (name, bytes) in ledger_forced_back { write_file("ledger/{name}", bytes) }
+    put_ledger(ledger_forced_back)
     for _ in 0..2 { expect_not_served(highest: 10) }
     expect_not_served(highest: 10, tablets: "south:the-token-of-south")
 
@@ -77,13 +75,11 @@ test "a ledger that an older version was forced onto isn't served until it has s
     expect_not_served(highest: 10)
 
     _ = output_of("start-at 11")
-    start([])
-    for tablet in tablet_names { connect(tablet, tablet) }
+    start_and_connect()
     expect send("south", "REQUEST a 10 T1") == "OK a 11-20 offered none T1"
     expect send("north", "LIST") == "OK 1 end\na 1-10 offered 6-10"
     kill()
-    start([])
-    reconnect()
+    start_and_reconnect()
     expect send("south", "REQUEST b 10") == "OK b 101-110 offered none"
   })
 }
@@ -179,8 +175,7 @@ test "however a ledger came about, it's served just when none of its leased numb
       left.retain(n => n >= floor)
     }
 
-    start([])
-    for tablet in tablet_names { connect(tablet, tablet) }
+    start_and_connect()
     expect send("north", "LIST")
       .starts_with("OK {drawn.leases.count(held => held.owner == :north)} end")
     offered = lease_all_that_is_left()

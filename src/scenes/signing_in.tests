@@ -3,8 +3,8 @@ import json
 import server/scenarios { checkpoint, count_writes_containing, send_sigterm, set_disk_fault, start }
 import ./drawn { Name }
 import ./helpers {
-  block_in, connect, hello, last_words, output_of, refusal_with, send, serve_with, with_empty_disk,
-  with_server,
+  block_in, hello, last_words, output_of, refusal_with, send, serve_with, start_and_connect,
+  with_empty_disk, with_new_ledger, with_server,
 }
 
 with scenarios
@@ -35,8 +35,7 @@ test "a token is never logged or saved, whether it's right, wrong or sent out of
   with_empty_disk(() => {
     since = checkpoint()
     _ = output_of("begin 1")
-    start([])
-    connect("north", "north")
+    start_and_connect()
     expect send("north", "REQUEST a-saved-key 5") == "OK a-saved-key 1-5 offered none"
     expect last_words("{hello("east")}\n") == "ERR unauthorized\n"
     expect last_words("{hello("south")}\n{hello("south")}\n") == "OK south\nERR bad_command\n"
@@ -59,8 +58,7 @@ const token_b = "b".repeat(32)
 const token_c = "c".repeat(32)
 
 test "a name and a token that are swapped are refused, and neither is shown" {
-  with_empty_disk(() => {
-    _ = output_of("begin 1")
+  with_new_ledger(() => {
     message = refusal_with(
       each("\{\"north tablet\":\"{token_a}\"}", "\{\"north\":\"{token_a}\"}", "{token_a}:north")
     )
@@ -70,8 +68,7 @@ test "a name and a token that are swapped are refused, and neither is shown" {
 }
 
 test "the server doesn't start with a token that has a space or is over 250 bytes" {
-  with_empty_disk(() => {
-    _ = output_of("begin 1")
+  with_new_ledger(() => {
     token = each("red barrow seven trowels", "q".repeat(251)[..], "é".repeat(126)[..])
     message = refusal_with("north:{token},south:the-token-of-south")
     expect message.contains("entry 1") and message.contains("250 bytes")
@@ -80,8 +77,7 @@ test "the server doesn't start with a token that has a space or is over 250 byte
 }
 
 test "the server doesn't start with a token of under 16 bytes, and gives both limits" {
-  with_empty_disk(() => {
-    _ = output_of("begin 1")
+  with_new_ledger(() => {
     token = each("4821", "q".repeat(15)[..], "q".repeat(251)[..])
     message = refusal_with("south:{token_b},north:{token}")
     for part in ["entry 2", "one word of 16 to 250 bytes", "right way round"] {
@@ -117,8 +113,7 @@ test "a tablet that joins the dig needs a name of its own, which may differ only
 }
 
 test "a token of 16 bytes signs in, even if that's only 8 letters" {
-  with_empty_disk(() => {
-    _ = output_of("begin 1")
+  with_new_ledger(() => {
     token = each("q".repeat(16), "é".repeat(8))
     _ = serve_with("south:{token_b},north:{token}")
     expect send("north", "HELLO {token}") == "OK north"
@@ -126,8 +121,7 @@ test "a token of 16 bytes signs in, even if that's only 8 letters" {
 }
 
 test "a token of 250 bytes signs in, whichever way its line ends" {
-  with_empty_disk(() => {
-    _ = output_of("begin 1")
+  with_new_ledger(() => {
     north = "q".repeat(250)
     south = "é".repeat(125)
     start(["TABLETS=north:{north},south:{south}"])
@@ -138,8 +132,7 @@ test "a token of 250 bytes signs in, whichever way its line ends" {
 }
 
 test "a malformed setting is refused without showing a token" {
-  with_empty_disk(() => {
-    _ = output_of("begin 1")
+  with_new_ledger(() => {
     message = refusal_with(
       each(
         `{"barrow": "north"`,
@@ -243,8 +236,7 @@ fn right_refusals(pairs: [Pair]) -> List<Text> {
 
 // If the server listens, each token has to sign in and get numbers that no other token got.
 fn expect_sign_ins_or_refusal(pairs: [Pair], prefers_json: Bool) {
-  with_empty_disk(() => {
-    _ = output_of("begin 1")
+  with_new_ledger(() => {
     setting = setting_for(pairs, prefers_json)
     refusals = right_refusals(pairs)
     if refusals.is_empty() {

@@ -1,11 +1,11 @@
 // The commands `begin` and `start-at`, and folders that have no ledger or one that's in use.
 import tasks
 import server/saved_state
-import server/scenarios { main_host, power_loss, read_file_bytes, send_sigterm, start, write_file }
+import server/scenarios { main_host, power_loss, read_file_bytes, send_sigterm, write_file }
 import ../ledger { database }
 import ./helpers {
-  connect, hello, last_words, no_ledger_message, output_of, reconnect, refusal_of, run_on_ledger,
-  send, serve_action, tablet_names, with_empty_disk, with_server,
+  hello, last_words, no_ledger_message, output_of, refusal_of, run_on_ledger, send, serve_action,
+  start_and_connect, start_and_reconnect, with_empty_disk, with_server,
 }
 
 with scenarios
@@ -16,8 +16,7 @@ test "a dig can start after the numbers that it has used on paper" {
   with_empty_disk(() => {
     _ = refusal_of("begin {each("0", "1000000000")}")
     expect output_of("begin 4001") == "began a new ledger, and its first block starts at 4001\n"
-    start([])
-    connect("north", "north")
+    start_and_connect()
     expect send("north", "REQUEST a 50") == "OK a 4001-4050 offered none"
   })
 }
@@ -25,8 +24,7 @@ test "a dig can start after the numbers that it has used on paper" {
 test "a dig can begin at the last number" {
   with_empty_disk(() => {
     _ = output_of("begin 999999999")
-    start([])
-    connect("north", "north")
+    start_and_connect()
     expect send("north", "REQUEST a 2") == "ERR exhausted"
     expect send("north", "REQUEST a 1") == "OK a 999999999-999999999 offered none"
   })
@@ -42,14 +40,12 @@ test "a ledger can't be begun again at any number, whether or not it has leased 
   with_empty_disk(() => {
     _ = output_of("begin 101")
     expect_begun_already()
-    start([])
-    for tablet in tablet_names { connect(tablet, tablet) }
+    start_and_connect()
     expect send("north", "REQUEST mon 50") == "OK mon 101-150 offered none"
 
     if each(false, true) { power_loss() } else { send_sigterm() }
     expect_begun_already()
-    start([])
-    reconnect()
+    start_and_reconnect()
     expect send("north", "REQUEST mon 50") == "OK mon 101-150 offered none"
     expect send("south", "REQUEST wed 50") == "OK wed 151-200 offered none"
   })
@@ -63,8 +59,7 @@ test "of two begins at once, just one begins the ledger" {
     expect codes.sorted() is [0, 2 | 3]
 
     first = firsts[codes.find(0) else panic("neither began it")]
-    start([])
-    connect("north", "north")
+    start_and_connect()
     expect send("north", "REQUEST a 1") == "OK a {first}-{first} offered none"
   })
 }
@@ -76,8 +71,7 @@ test "whatever fails, a begin is either saved or can be run again" {
     again = run_on_ledger("begin 101")
     was_saved = again.stderr.contains("has a ledger already")
     expect was_saved or (again.exit_code == 0 and interrupted.stdout == "")
-    start([])
-    connect("north", "north")
+    start_and_connect()
     expect send("north", "REQUEST a 1") == "OK a 101-101 offered none"
   })
 }
@@ -140,8 +134,7 @@ test "a ledger can skip ahead and keep its leases, but can't go back" {
     expect output_of("start-at 1000") == "the next block starts at 1000\n"
     for number in [999, 0, 1_000_000_001] { _ = refusal_of("start-at {number}") }
 
-    start([])
-    reconnect()
+    start_and_reconnect()
     expect send("north", "REQUEST a 50") == "OK a 1-50 offered none"
     expect send("north", "REQUEST b 50") == "OK b 1000-1049 offered none"
   })
