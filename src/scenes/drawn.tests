@@ -11,13 +11,13 @@ pub table Name | spelling: Str {
 
 pub type Count = Int where 1 <= it <= 6
 
-pub type Pit = t1 | t2
-pub type Spot = Int where 1 <= it <= 24
+pub type DrawnTrench = t1 | t2
+pub type DrawnNumber = Int where 1 <= it <= 24
 
-pub data Plot { pit: Pit, first: Spot, count: Count }
+pub data DrawnRange { trench: DrawnTrench, first: DrawnNumber, count: Count }
 
 pub fn numbers_from(first: Int, count: Int) -> List<Int> { List.filled_by(count, i => first + i) }
 
-pub fn Plot.numbers(self) -> List<Int> { numbers_from(@first, @count) }
+pub fn DrawnRange.numbers(self) -> List<Int> { numbers_from(@first, @count) }
 
-pub fn Plot.ends(self) -> Text { "{@first}-{@first + @count - 1}" }
+pub fn DrawnRange.ends(self) -> Text { "{@first}-{@first + @count - 1}" }

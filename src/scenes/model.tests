@@ -1,7 +1,7 @@
 // Random digs, in which the server has to agree with a plain model. The model puts a tag on every
 // number, and shares no code with the ledger.
 import server/scenarios { set_disk_fault }
-import ./drawn { Count, Pit, Plot, Spot, numbers_from }
+import ./drawn { Count, DrawnNumber, DrawnRange, DrawnTrench, numbers_from }
 import ./helpers {
   connect, cut_power_and_restart, output_of, refusal_of, send, while_stopped, with_server,
 }
@@ -12,58 +12,58 @@ with scenarios
 
 // With so few tablets, keys and numbers, random steps often meet.
 type Caller = north | south
-type Label = a | b | c
-type Low = Int where 1 <= it <= 12
+type DrawnKey = a | b | c
+type LowNumber = Int where 1 <= it <= 12  // A return that starts here is likelier to be in a lease.
 
 type Step =
-  | request(Caller, Label, Count)
-  | acknowledge(Caller, Label)
-  | give_back(Caller, Label, Low, Count)
+  | request(Caller, DrawnKey, Count)
+  | acknowledge(Caller, DrawnKey)
+  | give_back(Caller, DrawnKey, LowNumber, Count)
   | power_cut
 
 type Steps = List<Step> where it.size <= 24
 
 type DigStep =
   | usual(Step)
-  | request_in(Caller, Label, Count, Pit)
-  | request_or_fewer(Caller, Label, Count, Pit)
-  | set_aside(Plot)
-  | start_at(Spot)
+  | request_in(Caller, DrawnKey, Count, DrawnTrench)
+  | request_or_fewer(Caller, DrawnKey, Count, DrawnTrench)
+  | set_aside(DrawnRange)
+  | start_at(DrawnNumber)
 
 type DigSteps = List<DigStep> where it.size <= 24
-type Plots = List<Plot> where it.size <= 5
+type DrawnRanges = List<DrawnRange> where it.size <= 5
 
 // ## The model
 
 data Tag {
   owner: Caller,
-  key: Label,
-  pit: Pit?,
+  key: DrawnKey,
+  trench: DrawnTrench?,
   asked_for: Count,
   is_acknowledged: Bool = false,
   is_returned: Bool = false,
 }
 
 type Model {
-  tags: Map<Int, Tag> = Map(),  // one for each number that was ever offered
-  plots: List<Plot> = [],       // in numerical order
-  next: Int = 1,                // the main sequence's
-  floor: Int = 1,               // what start-at last gave
+  tags: Map<Int, Tag> = Map(),    // one for each number that was ever offered
+  ranges: List<DrawnRange> = [],  // in numerical order
+  next: Int = 1,                  // the main sequence's
+  floor: Int = 1,                 // what start-at last gave
 }
 
 fn Model.tag(self, n: Int) -> Tag { @tags.get(n) else panic("that number wasn't offered") }
 
-fn Model.numbers_of(self, owner: Caller, key: Label) -> List<Int> {
+fn Model.numbers_of(self, owner: Caller, key: DrawnKey) -> List<Int> {
   @tags.keys().filter(n => @tag(n).owner == owner and @tag(n).key == key)
 }
 
-fn Model.is_set_aside(self, n: Int) -> Bool { @plots.any(plot => plot.numbers().has(n)) }
+fn Model.is_set_aside(self, n: Int) -> Bool { @ranges.any(range => range.numbers().has(n)) }
 
-fn Model.left_in(self, plot: Plot) -> List<Int> {
-  plot.numbers().filter(n => n >= @floor and not @tags.has(n))
+fn Model.left_in(self, range: DrawnRange) -> List<Int> {
+  range.numbers().filter(n => n >= @floor and not @tags.has(n))
 }
 
-fn Model.describe(self, owner: Caller, key: Label) -> Text {
+fn Model.describe(self, owner: Caller, key: DrawnKey) -> Text {
   held = @numbers_of(owner, key)
   returned = held.filter(n => @tag(n).is_returned)
   var standing = "offered", runs = ""
@@ -78,31 +78,31 @@ fn Model.describe(self, owner: Caller, key: Label) -> Text {
   }
 
   if runs == "" { runs = "none" }
-  fifth_word = if @tag(held[0]).pit is some(pit) { " {pit.name}" } else { "" }
+  fifth_word = if @tag(held[0]).trench is some(trench) { " {trench.name}" } else { "" }
   "{key.name} {held[0]}-{held[held.size - 1]} {standing} {runs}{fifth_word}"
 }
 
 fn Model.request(
   edit self,
   owner: Caller,
-  key: Label,
+  key: DrawnKey,
   count: Count,
-  pit: Pit?,
+  trench: DrawnTrench?,
   or_fewer: Bool = false,
 ) -> Text {
   held = @numbers_of(owner, key)
-  tag = Tag { owner, key, pit, asked_for: count }
+  tag = Tag { owner, key, trench, asked_for: count }
   if not held.is_empty() {
     is_same_count = held.size == count or (or_fewer and @tag(held[0]).asked_for == count)
-    if not is_same_count or @tag(held[0]).pit != pit { return "ERR key_reused" }
-  } else if pit is not none {
-    own = @plots.filter(plot => some(plot.pit) == pit)
+    if not is_same_count or @tag(held[0]).trench != trench { return "ERR key_reused" }
+  } else if trench is not none {
+    own = @ranges.filter(range => some(range.trench) == trench)
     if own.is_empty() { return "ERR no_trench" }
 
     // This is what a tablet would do without the word: try ever smaller counts.
     var size: Int = count
-    while or_fewer and size > 1 and own.all(plot => @left_in(plot).size < size) { size -= 1 }
-    source = own.first_where(plot => @left_in(plot).size >= size) else return "ERR exhausted"
+    while or_fewer and size > 1 and own.all(range => @left_in(range).size < size) { size -= 1 }
+    source = own.first_where(range => @left_in(range).size >= size) else return "ERR exhausted"
     for n in @left_in(source).first_items(size) { @tags[n] = tag }
   } else {
     while numbers_from(@next, count).any(n => @is_set_aside(n)) { @next += 1 }
@@ -113,14 +113,14 @@ fn Model.request(
   "OK {@describe(owner, key)}"
 }
 
-fn Model.acknowledge(edit self, owner: Caller, key: Label) -> Text {
+fn Model.acknowledge(edit self, owner: Caller, key: DrawnKey) -> Text {
   held = @numbers_of(owner, key)
   if held.is_empty() { return "ERR no_lease" }
   for n in held { @tags[n] = Tag { ..@tag(n), is_acknowledged: true } }
   "OK {@describe(owner, key)}"
 }
 
-fn Model.give_back(edit self, owner: Caller, key: Label, unused: [Int]) -> Text {
+fn Model.give_back(edit self, owner: Caller, key: DrawnKey, unused: [Int]) -> Text {
   held = @numbers_of(owner, key)
   if held.is_empty() { return "ERR no_lease" }
   if not unused.all(n => held.has(n)) { return "ERR outside_block" }
@@ -129,37 +129,37 @@ fn Model.give_back(edit self, owner: Caller, key: Label, unused: [Int]) -> Text 
 }
 
 fn Model.list(self, owner: Caller) -> Text {
-  keys = Label.all.filter(key => not @numbers_of(owner, key).is_empty())
+  keys = DrawnKey.all.filter(key => not @numbers_of(owner, key).is_empty())
   "OK {keys.size} end" + keys.map(key => "\n{@describe(owner, key)}").join("")
 }
 
 fn Model.trenches(self) -> Text {
-  lines = @plots.map(plot => "\n{plot.pit.name} {plot.ends()} {@left_in(plot).size}")
+  lines = @ranges.map(range => "\n{range.trench.name} {range.ends()} {@left_in(range).size}")
   "OK {lines.size} end" + lines.join("")
 }
 
-fn Model.trench_line(self, plot: Plot) -> Text {
-  "trench {plot.pit.name} has {plot.ends()}, with {@left_in(plot).size} left\n"
+fn Model.trench_line(self, range: DrawnRange) -> Text {
+  "trench {range.trench.name} has {range.ends()}, with {@left_in(range).size} left\n"
 }
 
 // This and the next return what the command prints, or none if it's refused.
-fn Model.set_aside(edit self, plot: Plot) -> Text? {
-  if not @plots.has(plot) {
-    if plot.first < @next or plot.numbers().any(n => @is_set_aside(n)) { return none }
-    @plots.push(plot)
-    @plots.sort_by(each_plot => each_plot.first)
+fn Model.set_aside(edit self, range: DrawnRange) -> Text? {
+  if not @ranges.has(range) {
+    if range.first < @next or range.numbers().any(n => @is_set_aside(n)) { return none }
+    @ranges.push(range)
+    @ranges.sort_by(other => other.first)
   }
 
-  @trench_line(plot)
+  @trench_line(range)
 }
 
 fn Model.start_at(edit self, first: Int) -> Text? {
   if first < @next { return none }
-  losers = @plots.filter(plot => @left_in(plot).any(n => n < first))
+  losers = @ranges.filter(range => @left_in(range).any(n => n < first))
   @next = first
   @floor = first
-  if @plots.is_empty() { return "the next block starts at {first}\n" }
-  "no new block starts below {first}\n" + losers.map(plot => @trench_line(plot)).join("")
+  if @ranges.is_empty() { return "the next block starts at {first}\n" }
+  "no new block starts below {first}\n" + losers.map(range => @trench_line(range)).join("")
 }
 
 data Exchange { caller: Caller, line: Text, reply: Text }
@@ -172,15 +172,15 @@ fn Model.apply(edit self, step: DigStep) -> Exchange? {
       line: "REQUEST {key.name} {count}",
       reply: @request(caller, key, count, none),
     }
-    :request_in(caller, key, count, pit) => Exchange {
+    :request_in(caller, key, count, trench) => Exchange {
       caller,
-      line: "REQUEST {key.name} {count} {pit.name}",
-      reply: @request(caller, key, count, pit),
+      line: "REQUEST {key.name} {count} {trench.name}",
+      reply: @request(caller, key, count, trench),
     }
-    :request_or_fewer(caller, key, count, pit) => Exchange {
+    :request_or_fewer(caller, key, count, trench) => Exchange {
       caller,
-      line: "REQUEST {key.name} {count} {pit.name} or-fewer",
-      reply: @request(caller, key, count, pit, or_fewer: true),
+      line: "REQUEST {key.name} {count} {trench.name} or-fewer",
+      reply: @request(caller, key, count, trench, or_fewer: true),
     }
     :usual(:acknowledge(caller, key)) => Exchange {
       caller,
@@ -215,8 +215,8 @@ fn play(steps: [DigStep]) -> Model {
   for step in steps {
     if model.apply(step) is some(right) {
       expect send(right.caller.name, right.line) == right.reply
-    } else if step is :set_aside(plot) {
-      expect_output("trench {plot.pit.name} {plot.ends()}", model.set_aside(plot))
+    } else if step is :set_aside(range) {
+      expect_output("trench {range.trench.name} {range.ends()}", model.set_aside(range))
     } else if step is :start_at(first) {
       expect_output("start-at {first}", model.start_at(first))
     } else {
@@ -232,16 +232,19 @@ fn play(steps: [DigStep]) -> Model {
 fn without_trenches(steps: Steps) -> List<DigStep> { steps.map(step => DigStep.usual(step)) }
 
 // Most of a dig's ranges are set aside before the digging starts.
-fn with_trenches(plots: Plots, steps: DigSteps) -> List<DigStep> {
-  plots.map(plot => DigStep.set_aside(plot)) + steps
+fn with_trenches(ranges: DrawnRanges, steps: DigSteps) -> List<DigStep> {
+  ranges.map(range => DigStep.set_aside(range)) + steps
 }
 
 test "the server agrees with a tag on every number" (steps: Steps) {
   with_server(() => { _ = play(without_trenches(steps)) })
 }
 
-test "with trenches, the server agrees with a tag on every number" (plots: Plots, steps: DigSteps) {
-  with_server(() => { _ = play(with_trenches(plots, steps)) })
+test "with trenches, the server agrees with a tag on every number" (
+  ranges: DrawnRanges,
+  steps: DigSteps,
+) {
+  with_server(() => { _ = play(with_trenches(ranges, steps)) })
 }
 
 type Trouble = full | full_since_restart | failing | stalled
@@ -283,9 +286,9 @@ test "while nothing can be saved, every command that changes nothing gets its us
 }
 
 test "while nothing can be saved, so do TRENCHES and a trench's repeats and refusals" (
-  plots: Plots,
+  ranges: DrawnRanges,
   steps: DigSteps,
   trouble: Trouble,
 ) {
-  expect_usual_answers(with_trenches(plots, steps), trouble)
+  expect_usual_answers(with_trenches(ranges, steps), trouble)
 }

@@ -7,7 +7,7 @@ import ../lease { Lease }
 import ../numbers { Key, NextNumber, Range, Tablet, Trench }
 import ../protocol
 import ../trenches { TrenchRange }
-import ./drawn { Count, Name, Pit, Plot, Spot, numbers_from }
+import ./drawn { Count, DrawnNumber, DrawnRange, DrawnTrench, Name, numbers_from }
 import ./helpers {
   block_in, output_of, put_ledger, refusal_with, send, start_and_connect, start_and_reconnect,
   usual_tablets, while_stopped, with_empty_disk,
@@ -100,25 +100,34 @@ AnyLedger is saved_state.Stored {
 
 const any_database = saved_state.Database<AnyLedger>.new()
 
-data OldLease { owner: Name, first: Spot, count: Count, pit: Pit?, is_returned: Bool }
-data OldRange { plot: Plot, used: Int where 0 <= it <= 6 }
+data OldLease {
+  owner: Name,
+  first: DrawnNumber,
+  count: Count,
+  trench: DrawnTrench?,
+  is_returned: Bool,
+}
+
+data OldRange { range: DrawnRange, used: Int where 0 <= it <= 6 }
 
 data OldLedger {
-  next: Spot,
+  next: DrawnNumber,
   leases: List<OldLease> where it.size <= 3,
   ranges: List<OldRange> where it.size <= 5,
 }
 
-fn span(first: Spot, count: Count) -> Range { Range { first, last: first + count - 1 } }
+fn range_from(first: DrawnNumber, count: Count) -> Range {
+  Range { first, last: first + count - 1 }
+}
 
 // Leaves out a range that overlaps an earlier one, since every version has refused those.
 fn OldLedger.kept_ranges(self) -> List<TrenchRange> {
   var kept = List<TrenchRange>()
   for drawn in @ranges {
-    range = span(drawn.plot.first, drawn.plot.count)
+    range = range_from(drawn.range.first, drawn.range.count)
     if kept.any(earlier => earlier.range.overlaps(range)) { continue }
-    next_number = range.first + min(drawn.used, drawn.plot.count)
-    kept.push(TrenchRange { trench: Trench(drawn.plot.pit.name), range, next_number })
+    next_number = range.first + min(drawn.used, drawn.range.count)
+    kept.push(TrenchRange { trench: Trench(drawn.range.trench.name), range, next_number })
   }
 
   kept
@@ -131,7 +140,10 @@ fn OldLedger.save(self) {
       state.next_number = @next
       for kept in @kept_ranges() { state.ranges.put(kept.range.last, kept) }
       for i, drawn in @leases {
-        var held = Lease(span(drawn.first, drawn.count), drawn.pit.map(pit => Trench(pit.name)))
+        var held = Lease(
+          range_from(drawn.first, drawn.count),
+          drawn.trench.map(trench => Trench(trench.name)),
+        )
         if drawn.is_returned { held.return_numbers(held.block) }
         state.leases.put((Tablet(drawn.owner.spelling), "old-{i}"), held)
       }
@@ -147,7 +159,7 @@ fn OldLedger.could_offer(self, n: Int) -> Bool {
       else @next)
 }
 
-// Leases one number at a time, until no trench has any and the main sequence is past every Plot.
+// Leases one number at a time, until no trench has any and the main sequence is past every range.
 fn lease_all_that_is_left() -> List<Int> {
   var offered = List<Int>()
   for source in ["t1", "t2", ""] {
