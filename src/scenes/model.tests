@@ -17,20 +17,24 @@ type LowNumber = Int where 1 <= it <= 12  // A return that starts here is likeli
 
 type Step =
   | request(Caller, DrawnKey, Count)
-  | acknowledge(Caller, DrawnKey)
-  | give_back(Caller, DrawnKey, LowNumber, Count)
-  | power_cut
-
-type Steps = List<Step> where it.size <= 24
-
-type DigStep =
-  | usual(Step)
   | request_in(Caller, DrawnKey, Count, DrawnTrench)
   | request_or_fewer(Caller, DrawnKey, Count, DrawnTrench)
+  | acknowledge(Caller, DrawnKey)
+  | give_back(Caller, DrawnKey, LowNumber, Count)
   | set_aside(DrawnRange)
   | start_at(DrawnNumber)
+  | power_cut
 
-type DigSteps = List<DigStep> where it.size <= 24
+// Whether a dig that has only the main sequence, and never skips ahead, takes this step. Half do.
+fn Step.is_basic(self) -> Bool {
+  match self {
+    :request(_, _, _) | :acknowledge(_, _) | :give_back(_, _, _, _) | :power_cut => true
+    :request_in(_, _, _, _) | :request_or_fewer(_, _, _, _) | :set_aside(_) | :start_at(_) => false
+  }
+}
+
+// A dig with no trench filters these. With a `where` on its steps, it would be drawn much shorter.
+type Steps = List<Step> where it.size <= 60
 type DrawnRanges = List<DrawnRange> where it.size <= 5
 
 // ## The model
@@ -165,9 +169,9 @@ fn Model.start_at(edit self, first: Int) -> Text? {
 data Exchange { caller: Caller, line: Text, reply: Text }
 
 // Takes a tablet's step, and returns its command and the right reply. Other steps have neither.
-fn Model.apply(edit self, step: DigStep) -> Exchange? {
+fn Model.apply(edit self, step: Step) -> Exchange? {
   match step {
-    :usual(:request(caller, key, count)) => Exchange {
+    :request(caller, key, count) => Exchange {
       caller,
       line: "REQUEST {key.name} {count}",
       reply: @request(caller, key, count, none),
@@ -182,17 +186,17 @@ fn Model.apply(edit self, step: DigStep) -> Exchange? {
       line: "REQUEST {key.name} {count} {trench.name} or-fewer",
       reply: @request(caller, key, count, trench, or_fewer: true),
     }
-    :usual(:acknowledge(caller, key)) => Exchange {
+    :acknowledge(caller, key) => Exchange {
       caller,
       line: "ACK {key.name}",
       reply: @acknowledge(caller, key),
     }
-    :usual(:give_back(caller, key, first, count)) => Exchange {
+    :give_back(caller, key, first, count) => Exchange {
       caller,
       line: "RETURN {key.name} {first}-{first + count - 1}",
       reply: @give_back(caller, key, numbers_from(first, count)),
     }
-    :usual(:power_cut) | :set_aside(_) | :start_at(_) => none
+    :power_cut | :set_aside(_) | :start_at(_) => none
   }
 }
 
@@ -209,10 +213,11 @@ fn expect_same_lists(model: Model) {
   expect send("north", "TRENCHES") == model.trenches()
 }
 
-// Takes the steps on the server and on a new model, which have to agree. Returns the model.
-fn play(steps: [DigStep]) -> Model {
+// Takes the steps on the server and on a new model, which have to agree. Returns the model. As on
+// most digs, some ranges can be set aside before the digging starts.
+fn play(first_ranges: [DrawnRange], steps: [Step]) -> Model {
   var model = Model {}
-  for step in steps {
+  for step in first_ranges.map(range => Step.set_aside(range)) + steps {
     if model.apply(step) is some(right) {
       expect send(right.caller.name, right.line) == right.reply
     } else if step is :set_aside(range) {
@@ -229,22 +234,15 @@ fn play(steps: [DigStep]) -> Model {
   model
 }
 
-fn without_trenches(steps: Steps) -> List<DigStep> { steps.map(step => DigStep.usual(step)) }
-
-// Most of a dig's ranges are set aside before the digging starts.
-fn with_trenches(ranges: DrawnRanges, steps: DigSteps) -> List<DigStep> {
-  ranges.map(range => DigStep.set_aside(range)) + steps
-}
-
 test "the server agrees with a tag on every number" (steps: Steps) {
-  with_server(() => { _ = play(without_trenches(steps)) })
+  with_server(() => { _ = play([], steps.filter(step => step.is_basic())) })
 }
 
 test "with trenches, the server agrees with a tag on every number" (
   ranges: DrawnRanges,
-  steps: DigSteps,
+  steps: Steps,
 ) {
-  with_server(() => { _ = play(with_trenches(ranges, steps)) })
+  with_server(() => { _ = play(ranges, steps) })
 }
 
 type Trouble = full | full_since_restart | failing | stalled
@@ -263,9 +261,9 @@ fn stop_saving(trouble: Trouble) {
     == if trouble == :stalled { "" } else { "ERR try_again" }
 }
 
-fn expect_usual_answers(steps: [DigStep], trouble: Trouble) {
+fn expect_usual_answers(first_ranges: [DrawnRange], steps: [Step], trouble: Trouble) {
   with_server(() => {
-    model = play(steps)
+    model = play(first_ranges, steps)
     stop_saving(trouble)
     for step in steps {
       var after = copy model
@@ -282,13 +280,13 @@ test "while nothing can be saved, every command that changes nothing gets its us
   steps: Steps,
   trouble: Trouble,
 ) {
-  expect_usual_answers(without_trenches(steps), trouble)
+  expect_usual_answers([], steps.filter(step => step.is_basic()), trouble)
 }
 
 test "while nothing can be saved, so do TRENCHES and a trench's repeats and refusals" (
   ranges: DrawnRanges,
-  steps: DigSteps,
+  steps: Steps,
   trouble: Trouble,
 ) {
-  expect_usual_answers(with_trenches(ranges, steps), trouble)
+  expect_usual_answers(ranges, steps, trouble)
 }
