@@ -47,6 +47,10 @@ pub fn with_empty_disk(scene: fn()) {
 
 // ## Tablets
 
+pub const token_a = "a".repeat(32)
+pub const token_b = "b".repeat(32)
+pub const token_c = "c".repeat(32)
+
 pub fn hello(tablet: Str) -> Text { "HELLO the-token-of-{tablet}" }
 
 pub fn connect(connection: Str, tablet: Str) {

@@ -84,6 +84,21 @@ test "a ledger that an older version was forced onto isn't served until it has s
   })
 }
 
+test "a forced-back ledger is reported before a bad token, and its leases have lost their trench" {
+  with_empty_disk(() => {
+    put_ledger(ledger_forced_back)
+    message = refusal_with("north:4821", exit_code: 4)
+    expect message.contains("the highest is 10.") and not message.contains("entry 1")
+    expect output_of("start-at 11") == "the next block starts at 11\n"
+    expect refusal_with("north:4821").contains("entry 1")
+
+    start_and_connect()
+    expect send("north", "REQUEST a 10 T1") == "ERR key_reused"
+    expect send("north", "ACK a") == "OK a 1-10 acknowledged 6-10"
+    expect send("north", "REQUEST b 5 T1") == "ERR no_trench"
+  })
+}
+
 // This is saved just as a Ledger is, but has no rules. It stands for whatever else may write one.
 data AnyLedger {
   is_started: Bool = false,

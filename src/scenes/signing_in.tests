@@ -4,7 +4,7 @@ import server/scenarios { checkpoint, count_writes_containing, send_sigterm, set
 import ./drawn { Name }
 import ./helpers {
   block_in, hello, last_words, output_of, refusal_with, send, serve_with, start_and_connect,
-  with_empty_disk, with_new_ledger, with_server,
+  token_a, token_b, token_c, with_empty_disk, with_new_ledger, with_server,
 }
 
 with scenarios
@@ -52,10 +52,6 @@ test "a token is never logged or saved, whether it's right, wrong or sent out of
 }
 
 // ## The check before listening
-
-const token_a = "a".repeat(32)
-const token_b = "b".repeat(32)
-const token_c = "c".repeat(32)
 
 test "a name and a token that are swapped are refused, and neither is shown" {
   with_new_ledger(() => {
