@@ -1,5 +1,7 @@
 // The saved record of every lease and every trench's range, and the commands that read and change
 // it. Nothing here waits.
+part ledger/operator, ledger/pages
+
 import server/saved_state
 import server/store
 import ./lease { Lease }
@@ -9,8 +11,6 @@ import ./trenches { Ranges, TrenchRange, are_apart, fits_outside, is_known, is_o
 
 // This keeps a tablet that asks in a loop from using up everyone's numbers and memory.
 const max_leases_per_tablet = 10_000
-
-const page_size = 100
 
 // Each tablet has its own keys, and can only reach a lease through its own name.
 type LeaseId = (Tablet, Key)
@@ -242,134 +242,6 @@ pub fn Ledger.highest_at_risk(self) -> Number? {
   }
 
   highest
-}
-
-pub data AlreadyBegun {}
-
-// Begins a ledger whose first block starts at `first`.
-pub fn Ledger.begin(edit self, first: Number) {
-  require @is_started or @next_number == 1  // Nothing is leased or skipped until it's begun.
-
-  // **It never changes a ledger that's there.**
-  claim succeeds == not old @is_started
-  claim if succeeds {
-    @is_started and @next_number == first and identical(@leases, old @leases)
-  } else {
-    identical(self, old self)
-  }
-
-  if @is_started { fail AlreadyBegun {} }
-  @next_number = first
-  @is_started = true
-}
-
-pub type CannotSkip = not_begun | already_passed(next_number: Int)
-
-pub data Skipped {
-  has_ranges: Bool,
-  shortened: List<TrenchRange>,  // the ranges that lost numbers, in order and as they now stand
-}
-
-// Makes `first` the main sequence's next number, and gives up every number below it that a range
-// has left. Any that this skips are never issued.
-pub fn Ledger.start_at(edit self, first: NextNumber) -> Skipped {
-  // **It succeeds only on a ledger that had been begun,** and never begins one.
-  claim if succeeds { old @is_started }
-  claim @is_started == old @is_started
-
-  // It can skip ahead and can't go back, and it leaves every lease alone.
-  claim succeeds == (old @is_started and first >= old @next_number)
-  claim if succeeds {
-    @is_started and @next_number == first and identical(@leases, old @leases)
-  } else {
-    identical(self, old self)
-  }
-
-  // **Nothing below `first` is left to offer,** and a range loses no other number.
-  claim if succeeds { @has_nothing_left_below(first) }
-  claim if succeeds {
-    every key: Number {
-      @ranges.row(key) == (old @ranges).row(key)?.skipped_to(first)
-    }
-  }
-
-  if not @is_started { fail CannotSkip.not_begun }
-  if first < @next_number { fail CannotSkip.already_passed(@next_number) }
-  @next_number = first
-
-  var shortened = List<TrenchRange>()
-  keys = @ranges.keys_in(:all)
-  for done, key in keys {
-    invariant every other: Number {
-      @ranges.row(other)
-        == if keys[..done].has(other) {
-          (old @ranges).row(other)?.skipped_to(first)
-        } else {
-          (old @ranges).row(other)
-        }
-    }
-
-    earlier = @ranges.get(key) else panic("a range is never removed")
-    later = earlier.skipped_to(first)
-    if later != earlier {
-      @ranges.put(key, later)
-      shortened.push(later)
-    }
-  }
-
-  Skipped { has_ranges: not keys.is_empty(), shortened }
-}
-
-spec fn Ledger.has_nothing_left_below(self, floor: Int) -> Bool {
-  @next_number >= floor and every key: Number {
-    if @ranges.row(key) is some(kept) {
-      kept.next_number >= floor or kept.next_number > kept.range.last
-    }
-  }
-}
-
-pub type CannotSetAside =
-  | not_begun
-  // The range overlaps another, or starts below the main sequence's next number, or both.
-  | taken(overlapped: TrenchRange?, passed_to: Int?)
-
-// Sets these numbers aside for the trench, unless it has just those already. Returns the range as
-// it stands.
-pub fn Ledger.set_aside(edit self, trench: Trench, range: Range) -> TrenchRange {
-  // It never begins a ledger, changes a lease or moves the main sequence.
-  claim identical(self, Ledger { ..old self, ranges: @ranges })
-  claim if fails { identical(self, old self) }
-  claim if succeeds {
-    old @is_started and result.trench == trench and result.range == range
-  }
-
-  // A range that the trench already has stays as it is. Any other has to be wholly free.
-  claim if old @is_started and are_apart(old @ranges) {
-    if (old @ranges).row(range.last) is some(had) and had.trench == trench and had.range == range {
-      succeeds and result == had and identical(self, old self)
-    } else {
-      succeeds
-          == (range.first >= old @next_number and is_outside(old @ranges, range.first, range.last))
-        and if succeeds {
-          result.next_number == range.first
-            and @ranges.row(range.last) == some(result)
-            and @ranges.differs_only_at(old @ranges, range.last)
-        }
-    }
-  }
-
-  if not @is_started { fail CannotSetAside.not_begun }
-  overlapped = trenches.overlapping(@ranges, range)
-  if overlapped is some(had) and had.trench == trench and had.range == range { return had }
-
-  passed_to: Int? = if range.first < @next_number { @next_number } else { none }
-  if overlapped is not none or passed_to is not none {
-    fail CannotSetAside.taken(overlapped, passed_to)
-  }
-
-  added = TrenchRange { trench, range, next_number: range.first }
-  @ranges.insert(range.last, added)
-  added
 }
 
 pub fn Ledger.lease(self, tablet: Tablet, key: Key) -> Lease? {
@@ -615,139 +487,4 @@ spec fn Ledger.saves_only(self, before: Ledger, id: LeaseId, answer: Lease) -> B
   @leases.row(id) == some(answer)
     and @leases.differs_only_at(before.leases, id)
     and @is_started == before.is_started
-}
-
-pub data Page { leases: List<(Key, Lease)>, has_more: Bool }
-
-// Returns the tablet's leases in the order of their keys, from the first key that follows `after`.
-pub fn Ledger.list(self, tablet: Tablet, after: Key?) -> Page {
-  // A tablet is shown only its own leases, as they stand.
-  claim every shown in result.leases { @leases.row((tablet, shown.0)) == some(shown.1) }
-
-  // They follow `after` in order, and none comes twice.
-  claim every shown in result.leases { follows(shown.0, after) }
-  claim every i in 1..result.leases.size { result.leases[i - 1].0 < result.leases[i].0 }
-
-  // **No lease is left out.** One that isn't on this page comes after it, and the page says so.
-  claim every key: Key {
-    if @leases.row((tablet, key)) is not none and follows(key, after) {
-      result.leases.any(shown => shown.0 == key)
-        or (result.has_more and every shown in result.leases { shown.0 < key })
-    }
-  }
-
-  // A page says that there's more only if it's full, and there is.
-  claim result.leases.size <= 100
-  claim if result.has_more {
-    result.leases.size == 100 and any key: Key {
-      @leases.row((tablet, key)) is not none and result.leases[99].0 < key
-    }
-  }
-
-  start: LeaseId? = if after is some(key) { (tablet, key) } else { none }
-  rows = @leases.all().under(tablet).after(start).limit(page_size + 1).to_list()
-  spec ids = rows.map(row => row.0)
-  prove every id in ids { id.0 == tablet and @leases.row(id) is not none }
-  prove every j in 0..rows.size {
-    every i in 0..j { ids[i].1 < ids[j].1 }
-  }
-
-  prove every key: Key {
-    if @leases.row((tablet, key)) is not none and follows(key, after) {
-      ids.has((tablet, key)) or (rows.size == 101 and ids[100].1 < key)
-    }
-  }
-
-  prove if rows.size > 100 {
-    @leases.row((tablet, ids[100].1)) is not none and ids[99].1 < ids[100].1
-  }
-
-  Page {
-    leases: rows.first_items(page_size).map(((id, held)) => (id.1, held)),
-    has_more: rows.size > page_size,
-  }
-}
-
-// Counts the returned ranges on the page that `list` would give, without building it.
-pub fn Ledger.ranges_on_page(self, tablet: Tablet, after: Key?) -> Int {
-  start: LeaseId? = if after is some(key) { (tablet, key) } else { none }
-  @leases.all()
-    .under(tablet)
-    .after(start)
-    .limit(page_size)
-    .map(row => row.value().returned.size)
-    .sum()
-}
-
-pub data RangePage { ranges: List<TrenchRange>, has_more: Bool }
-
-// Returns every trench's ranges in numerical order, from the first that starts above `above`.
-pub fn Ledger.list_ranges(self, above: Number?) -> RangePage {
-  // They're the ledger's ranges as they stand, in order and once each.
-  claim if are_apart(@ranges) {
-    (every shown in result.ranges {
-      @ranges.row(shown.range.last) == some(shown) and shown.range.first > (above else 0)
-    })
-      and (every i in 1..result.ranges.size {
-        result.ranges[i - 1].range.last < result.ranges[i].range.first
-      })
-  }
-
-  // **No range is left out.** One that isn't on this page comes after it, and the page says so.
-  claim if are_apart(@ranges) {
-    every key: Number {
-      if @ranges.row(key) is some(kept) and kept.range.first > (above else 0) {
-        result.ranges.has(kept)
-          or (result.has_more
-            and every shown in result.ranges { shown.range.last < kept.range.first })
-      }
-    }
-  }
-
-  // A page says that there's more only if it's full, and there is.
-  claim result.ranges.size <= 100
-  claim if result.has_more and are_apart(@ranges) {
-    result.ranges.size == 100 and any key: Number {
-      @ranges.row(key) is not none and result.ranges[99].range.last < key
-    }
-  }
-
-  // A range that has the number itself doesn't start above it.
-  start: Number? = if above is some(number) {
-    trenches.overlapping(@ranges, Range { first: number, last: number })?.range.last else number
-  } else {
-    none
-  }
-
-  prove if are_apart(@ranges) {
-    every key: Number {
-      if @ranges.row(key) is some(kept) {
-        (kept.range.first > (above else 0)) == (key > (start else 0))
-      }
-    }
-  }
-
-  rows = @ranges.all().after(start).limit(page_size + 1).to_list()
-  spec keys = rows.map(row => row.0)
-  prove every key in keys { key > (start else 0) and @ranges.row(key) is not none }
-  prove every j in 0..rows.size {
-    every i in 0..j { keys[i] < keys[j] }
-  }
-
-  prove every key: Number {
-    if @ranges.row(key) is not none and key > (start else 0) {
-      keys.has(key) or (rows.size == 101 and keys[100] < key)
-    }
-  }
-
-  prove if rows.size > 100 { @ranges.row(keys[100]) is not none and keys[99] < keys[100] }
-
-  RangePage {
-    ranges: rows.first_items(page_size).map(((_, kept)) => kept),
-    has_more: rows.size > page_size,
-  }
-}
-
-spec fn follows(key: Key, after: Key?) -> Bool {
-  if after is some(last) { last < key } else { true }
 }

@@ -17,37 +17,6 @@ test "the last number can be leased, but a block is never cut short" {
   expect ledger.request(north, "a", 10).block.first == 999_999_990
 }
 
-test "leases are listed 100 at a time, and apart from those of a tablet with a longer name" {
-  var ledger = Ledger {}
-  for i in 100..=200 { _ = ledger.request(north, "{i}", 1) }
-  _ = ledger.request(Tablet("north-2"), "300", 1)
-
-  first_page = ledger.list(north, none)
-  expect first_page.leases.map(row => row.0) == List.filled_by(100, i => "{100 + i}")
-  expect first_page.has_more
-  expect ledger.list(north, "199").leases.map(row => row.0) == ["200"]
-
-  exactly_full = ledger.list(north, "100")
-  expect exactly_full.leases.size == 100 and not exactly_full.has_more
-}
-
-test "the returned ranges that are counted for a page are the ones on it" {
-  var ledger = Ledger {}
-  for tablet in [north, south] {
-    for i in 100..250 {
-      first = ledger.request(tablet, "{i}", 20).block.first
-      for n in first..first + i % 19 by 2 {
-        _ = ledger.return_numbers(tablet, "{i}", Range { first: n, last: n })
-      }
-    }
-  }
-
-  for after in List.filled_by(152, i => Key.of(if i == 0 { "" } else { "{98 + i}" })) {
-    on_page = ledger.list(north, after).leases.sum(shown => shown.1.returned.size)
-    expect ledger.ranges_on_page(north, after) == on_page
-  }
-}
-
 // ## Trenches
 
 fn span(first: Number, last: Number) -> Range { Range { first, last } }
@@ -58,27 +27,6 @@ fn with_ranges(first: Number, ranges: [(Trench, Range)]) -> Ledger {
   ledger.begin(first)
   for (trench, range) in ranges { _ = ledger.set_aside(trench, range) }
   ledger
-}
-
-test "a range is refused if it shares even one number with another, and the lowest is named" {
-  var ledger = with_ranges(1, [("T2", span(20, 29)), ("T1", span(10, 19))])
-  (wanted, named) = each(
-    (span(5, 10), "T1"),
-    (span(12, 12), "T1"),
-    (span(11, 19), "T1"),
-    (span(19, 20), "T1"),
-    (span(5, 40), "T1"),
-    (span(29, 40), "T2"),
-  )
-  expect ledger.set_aside(each("T1", "T3"), wanted) fails :taken(some(had), none)
-    and had.trench == named
-  for free in [span(1, 9), span(30, 30)] { expect ledger.set_aside("T3", free).range == free }
-}
-
-test "a range can start at the main sequence's next number, and no lower" {
-  var ledger = with_ranges(51, [])
-  expect ledger.set_aside("T1", span(50, 99)) fails :taken(none, some(51))
-  expect ledger.set_aside("T1", span(51, 99)).left() == 49
 }
 
 test "the main sequence steps over ranges, and over gaps that are too small for the block" {
@@ -93,32 +41,6 @@ test "a block that fits nowhere leaves the main sequence where it was" {
   expect ledger.request(north, "a", 6) fails :exhausted
   expect ledger.request(north, "a", 5).block == span(999_999_990, 999_999_994)
   expect ledger.request(north, "b", 1) fails :exhausted
-}
-
-test "ranges are listed 100 at a time, from the first that starts above the given number" {
-  all = List.filled_by(103, i => span(10 * i + 10, 10 * i + 10 + i % 10))
-  ledger = with_ranges(1, all.reversed().map(range => (Trench("T{range.first % 7}"), range)))
-  for above in 0..1050 {
-    later = all.filter(range => range.first > above)
-    page = ledger.list_ranges(Number.of(above))
-    expect page.ranges.map(kept => kept.range) == later.first_items(100)
-    expect page.has_more == (later.size > 100)
-  }
-}
-
-test "skipping ahead gives up a range's numbers below that one, and no others" {
-  (first, left) = each((1, 10), (10, 10), (11, 9), (19, 1), (20, 0), (21, 0), (999_999_999, 0))
-  var ledger = with_ranges(1, [("T1", span(10, 19))])
-  shortened = ledger.start_at(first).shortened
-  expect ledger.list_ranges(none).ranges.map(kept => kept.left()) == [left]
-  expect shortened == if left == 10 { [] } else { ledger.list_ranges(none).ranges }
-}
-
-test "skipping to the main sequence's own next number gives up the ranges that it has passed" {
-  var ledger = with_ranges(1, [("T1", span(1, 9))])
-  expect ledger.request(north, "a", 5).block == span(10, 14)
-  expect ledger.start_at(14) fails :already_passed(15)
-  expect ledger.start_at(15).shortened.map(kept => kept.left()) == [0]
 }
 
 test "a trench's block comes from its lowest range with room, and never spans two" {
