@@ -30,12 +30,11 @@ pub data Skipped {
 // Makes `first` the main sequence's next number, and gives up every number below it that a range
 // has left. Any that this skips are never issued.
 pub fn Ledger.start_at(edit self, first: NextNumber) -> Skipped {
-  // **It succeeds only on a ledger that had been begun,** and never begins one.
-  claim if succeeds { old @is_started }
-  claim @is_started == old @is_started
-
-  // It can skip ahead and can't go back, and it leaves every lease alone.
+  // **It succeeds only on a ledger that had been begun,** and just if that wouldn't go back.
   claim succeeds == (old @is_started and first >= old @next_number)
+
+  // It never begins a ledger, and it leaves every lease alone.
+  claim @is_started == old @is_started
   claim if succeeds {
     @is_started and @next_number == first and identical(@leases, old @leases)
   } else {

@@ -2,9 +2,10 @@
 part of ledger
 
 pub Ledger is saved_state.Stored {
-  // This runs after every change, and nothing is saved if a rule is broken. Each `proved require`
-  // shows that no command can break one.
+  // This runs after every change, and nothing is saved if a rule is broken. A `proved require`
+  // never runs, and shows that no command can break a rule.
   fn rules(before: Ledger, after: Ledger, edit tx: saved_state.Tx) {
+    // The first four use `keeps_rule`, since they're proved for any ledger at all.
     moves_forward =
       tx.keeps_rule("the next number never goes back", after.next_number >= before.next_number)
     proved require moves_forward
@@ -14,13 +15,6 @@ pub Ledger is saved_state.Stored {
       after.is_started or not before.is_started,
     )
     proved require stays_started
-
-    blocks_are_fresh = after.leases.all_changes(before.leases, (_, was, now) => match (was, now) {
-      (none, some(added)) => after.has_used_up(added, before)
-      else => true
-    })
-
-    tx.guard_rule("a new lease has only numbers that this change used up", blocks_are_fresh)
 
     leases_last = tx.keeps_rule(
       "a lease keeps its tablet, its key, its request, its block and its acknowledgment",
@@ -43,6 +37,16 @@ pub Ledger is saved_state.Stored {
       }),
     )
     proved require returns_last
+
+    // No command can break the next three either, so long as no two ranges overlapped before it.
+    // `keeps_rule` would ask for a proof without that condition. So these use `guard_rule`, which
+    // runs the same check, and they're proved with the condition at the end.
+    blocks_are_fresh = after.leases.all_changes(before.leases, (_, was, now) => match (was, now) {
+      (none, some(added)) => after.has_fresh_block(added, before)
+      else => true
+    })
+
+    tx.guard_rule("a new lease has only numbers that this change used up", blocks_are_fresh)
 
     ranges_last = after.ranges.all_changes(before.ranges, (_, was, now) => match (was, now) {
       (none, _) => true
@@ -67,8 +71,9 @@ pub Ledger is saved_state.Stored {
         blocks_are_fresh and ranges_last and ranges_are_fresh and are_apart(after.ranges)
       }
 
+      // These are only proved. The last two are the steps that safety.stet and soundness.stet need.
       proved require if are_apart(before.ranges) { after.keeps_floors_of(before) }
-      proved require if are_apart(before.ranges) { after.only_uses_up(before) }
+      proved require if are_apart(before.ranges) { after.is_safe_step_from(before) }
       proved require if before.is_sound() { after.is_sound() }
     }
   }
@@ -76,7 +81,7 @@ pub Ledger is saved_state.Stored {
 
 // Whether the lease's numbers were left `before` and aren't now: in one of its trench's ranges, or
 // if it has no trench, in the main sequence.
-fn Ledger.has_used_up(self, added: Lease, before: Ledger) -> Bool {
+fn Ledger.has_fresh_block(self, added: Lease, before: Ledger) -> Bool {
   block = added.block
   if trenches.overlapping(@ranges, block) is some(later) {
     before.ranges.get(later.range.last) is some(earlier)

@@ -9,7 +9,7 @@ spec fn Ledger.is_safe(self) -> Bool {
 }
 
 // Whether no number has come back, and each that's newly leased was left `before` and isn't now.
-spec fn Ledger.only_uses_up(self, before: Ledger) -> Bool {
+spec fn Ledger.is_safe_step_from(self, before: Ledger) -> Bool {
   (every number: Int {
     if @has_left(number) { before.has_left(number) }
   })
@@ -23,7 +23,7 @@ spec fn Ledger.only_uses_up(self, before: Ledger) -> Bool {
 // `rules` shows that every change to a safe ledger meets the second `require`.
 pub proof fn safe_ledger_stays_safe(before: Ledger, after: Ledger) {
   require before.is_safe()
-  require are_apart(after.ranges) and after.only_uses_up(before)
+  require are_apart(after.ranges) and after.is_safe_step_from(before)
 
   claim after.is_safe()
 
