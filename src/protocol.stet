@@ -1,6 +1,6 @@
 // The text of commands and replies. README.md describes them.
 import ./lease { Lease }
-import ./ledger { Page, RangePage }
+import ./ledger { Page, TrenchPage }
 import ./numbers { BlockSize, Key, Number, Range, Tablet, Trench }
 import ./refusal { Refusal }
 
@@ -9,7 +9,7 @@ pub type Command =
   | acknowledge(key: Key)
   | return_numbers(key: Key, unused: Range)
   | list(after: Key?)
-  | list_ranges(above: Number?)
+  | list_trenches(above: Number?)
 
 // Returns the token in a connection's first line, or none if that isn't a HELLO.
 pub fn parse_hello(line: [u8]) -> Text? {
@@ -31,8 +31,8 @@ pub fn parse(line: [u8]) -> Command {
     ["RETURN", key, unused] => :return_numbers(parse_key(key), parse_range(unused))
     ["LIST"] => :list(none)
     ["LIST", after] => :list(parse_key(after))
-    ["TRENCHES"] => :list_ranges(none)
-    ["TRENCHES", above] => :list_ranges(parse_number(above))
+    ["TRENCHES"] => :list_trenches(none)
+    ["TRENCHES", above] => :list_trenches(parse_number(above))
     else => fail Refusal.bad_command
   }
 }
@@ -69,7 +69,7 @@ pub fn page_reply(page: Page) -> Text {
   reply
 }
 
-pub fn range_page_reply(page: RangePage) -> Text {
+pub fn trench_page_reply(page: TrenchPage) -> Text {
   var reply = page_heading(page.ranges.size, page.has_more)
   for kept in page.ranges {
     reply.add("{kept.trench} {range_text(kept.range)} {kept.left()}\n")

@@ -35,8 +35,8 @@ test "a return names the first and the last of its numbers" {
 }
 
 test "the trenches' ranges can be listed from a context number" {
-  expect parse("TRENCHES") == :list_ranges(none)
-  expect parse("TRENCHES 999999999") == :list_ranges(999_999_999)
+  expect parse("TRENCHES") == :list_trenches(none)
+  expect parse("TRENCHES 999999999") == :list_trenches(999_999_999)
   expect parse("TRENCHES {each("0", "1000000000", "-1", "T1", "1-9")}") fails :bad_argument
   expect parse("TRENCHES 1 2") fails :bad_command
 }

@@ -22,7 +22,7 @@ const max_page_memory = 3 << 20
 
 // With no more returned ranges than this, a page is at most 36 KB, and fits in a connection's
 // share.
-const max_ranges_on_small_page = 1_000
+const max_returned_on_small_page = 1_000
 
 pub const options: listener.Options = listener.Options {
   request_read_timeout: 30s,
@@ -107,7 +107,7 @@ fn run(edit connection: listener.Connection, tablet: Tablet, command: Command) -
   }
 
   claim before Ledger.list(_, caller, after) { caller == tablet and command == :list(after) }
-  claim before Ledger.list_ranges(_, above) { command == :list_ranges(above) }
+  claim before Ledger.list_trenches(_, above) { command == :list_trenches(above) }
   claim Ledger.begin never called
   claim Ledger.start_at never called
   claim Ledger.set_aside never called
@@ -117,15 +117,15 @@ fn run(edit connection: listener.Connection, tablet: Tablet, command: Command) -
     any saved_state.Database<Ledger>.state(_) returned saved { identical(listed, saved.value) }
   }
 
-  claim before Ledger.list_ranges(listed, _) {
+  claim before Ledger.list_trenches(listed, _) {
     any saved_state.Database<Ledger>.state(_) returned saved { identical(listed, saved.value) }
   }
 
   // Memory is set aside for a page before it's built, unless it was found to be small.
   claim before Ledger.list(_, _, after) {
     listener.Connection.reserve_memory returned _
-      or any Ledger.ranges_on_page(_, caller, start) returned ranges {
-        caller == tablet and start == after and ranges <= 1_000
+      or any Ledger.returned_ranges_on_page(_, caller, start) returned count {
+        caller == tablet and start == after and count <= 1_000
       }
   }
 
@@ -142,8 +142,8 @@ fn run(edit connection: listener.Connection, tablet: Tablet, command: Command) -
         result == protocol.lease_reply(key, held)
       }
       :list(_) => any Ledger.list(_, _, _) returned page { result == protocol.page_reply(page) }
-      :list_ranges(_) => any Ledger.list_ranges(_, _) returned page {
-        result == protocol.range_page_reply(page)
+      :list_trenches(_) => any Ledger.list_trenches(_, _) returned page {
+        result == protocol.trench_page_reply(page)
       }
     }
   }
@@ -166,13 +166,13 @@ fn run(edit connection: listener.Connection, tablet: Tablet, command: Command) -
     :return_numbers(key, unused) =>
       change_lease(tablet, key, state => state.return_numbers(tablet, key, unused))
     :list(after) => {
-      if database.state().ranges_on_page(tablet, after) > max_ranges_on_small_page {
+      if database.state().returned_ranges_on_page(tablet, after) > max_returned_on_small_page {
         connection.reserve_memory(max_page_memory)
       }
 
       protocol.page_reply(database.state().list(tablet, after))
     }
-    :list_ranges(above) => protocol.range_page_reply(database.state().list_ranges(above))
+    :list_trenches(above) => protocol.trench_page_reply(database.state().list_trenches(above))
   }
 }
 

@@ -4,7 +4,7 @@ test "a connection's share of memory is three times the text of the largest smal
   first = 900_000_000
   var held = Lease(Range { first, last: first + 999 }, Trench("t".repeat(64)))
   held.acknowledge()
-  for i in 0..max_ranges_on_small_page / 100 {
+  for i in 0..max_returned_on_small_page / 100 {
     held.return_numbers(Range { first: first + 2 * i, last: first + 2 * i })
   }
 

@@ -23,8 +23,8 @@ test "skipping ahead gives up a range's numbers below that one, and no others" {
   (first, left) = each((1, 10), (10, 10), (11, 9), (19, 1), (20, 0), (21, 0), (999_999_999, 0))
   var ledger = with_ranges(1, [("T1", span(10, 19))])
   shortened = ledger.start_at(first).shortened
-  expect ledger.list_ranges(none).ranges.map(kept => kept.left()) == [left]
-  expect shortened == if left == 10 { [] } else { ledger.list_ranges(none).ranges }
+  expect ledger.list_trenches(none).ranges.map(kept => kept.left()) == [left]
+  expect shortened == if left == 10 { [] } else { ledger.list_trenches(none).ranges }
 }
 
 test "skipping to the main sequence's own next number gives up the ranges that it has passed" {

@@ -30,8 +30,7 @@ pub fn Ledger.list(self, tablet: Tablet, after: Key?) -> Page {
     }
   }
 
-  start: LeaseId? = if after is some(key) { (tablet, key) } else { none }
-  rows = @leases.all().under(tablet).after(start).limit(page_size + 1).to_list()
+  rows = @leases_after(tablet, after).limit(page_size + 1).to_list()
   spec ids = rows.map(row => row.0)
   prove every id in ids { id.0 == tablet and @leases.row(id) is not none }
   prove every j in 0..rows.size {
@@ -55,20 +54,24 @@ pub fn Ledger.list(self, tablet: Tablet, after: Key?) -> Page {
 }
 
 // Counts the returned ranges on the page that `list` would give, without building it.
-pub fn Ledger.ranges_on_page(self, tablet: Tablet, after: Key?) -> Int {
-  start: LeaseId? = if after is some(key) { (tablet, key) } else { none }
-  @leases.all()
-    .under(tablet)
-    .after(start)
-    .limit(page_size)
-    .map(row => row.value().returned.size)
-    .sum()
+pub fn Ledger.returned_ranges_on_page(self, tablet: Tablet, after: Key?) -> Int {
+  @leases_after(tablet, after).limit(page_size).map(row => row.value().returned.size).sum()
 }
 
-pub data RangePage { ranges: List<TrenchRange>, has_more: Bool }
+// The rows that a page is taken from, both to list it and to count its returned ranges.
+inline fn Ledger.leases_after(self, tablet: Tablet, after: Key?) -> store.Iter<LeaseId, Lease> {
+  start: LeaseId? = if after is some(key) { (tablet, key) } else { none }
+  @leases.all().under(tablet).after(start)
+}
+
+spec fn follows(key: Key, after: Key?) -> Bool {
+  if after is some(last) { last < key } else { true }
+}
+
+pub data TrenchPage { ranges: List<TrenchRange>, has_more: Bool }
 
 // Returns every trench's ranges in numerical order, from the first that starts above `above`.
-pub fn Ledger.list_ranges(self, above: Number?) -> RangePage {
+pub fn Ledger.list_trenches(self, above: Number?) -> TrenchPage {
   // They're the ledger's ranges as they stand, in order and once each.
   claim if are_apart(@ranges) {
     (every shown in result.ranges {
@@ -128,12 +131,8 @@ pub fn Ledger.list_ranges(self, above: Number?) -> RangePage {
 
   prove if rows.size > 100 { @ranges.row(keys[100]) is not none and keys[99] < keys[100] }
 
-  RangePage {
+  TrenchPage {
     ranges: rows.first_items(page_size).map(((_, kept)) => kept),
     has_more: rows.size > page_size,
   }
-}
-
-spec fn follows(key: Key, after: Key?) -> Bool {
-  if after is some(last) { last < key } else { true }
 }

@@ -25,7 +25,7 @@ test "the returned ranges that are counted for a page are the ones on it" {
 
   for after in List.filled_by(152, i => Key.of(if i == 0 { "" } else { "{98 + i}" })) {
     on_page = ledger.list(north, after).leases.sum(shown => shown.1.returned.size)
-    expect ledger.ranges_on_page(north, after) == on_page
+    expect ledger.returned_ranges_on_page(north, after) == on_page
   }
 }
 
@@ -34,7 +34,7 @@ test "ranges are listed 100 at a time, from the first that starts above the give
   ledger = with_ranges(1, all.reversed().map(range => (Trench("T{range.first % 7}"), range)))
   for above in 0..1050 {
     later = all.filter(range => range.first > above)
-    page = ledger.list_ranges(Number.of(above))
+    page = ledger.list_trenches(Number.of(above))
     expect page.ranges.map(kept => kept.range) == later.first_items(100)
     expect page.has_more == (later.size > 100)
   }
