@@ -17,7 +17,9 @@ type LeaseId = (Tablet, Key)
 pub type Ledger {
   // Whether somebody has said where the numbers start. An empty folder opens as a ledger too.
   pub readonly is_started: Bool = false,
-  // The main sequence has offered no number from here on, and never offers a lower one.
+  // The main sequence has offered no number from here on, and never offers a lower one. It's a
+  // NextNumber, but the `where` is part of the saved form, and has to stay as it is. `stet check`
+  // refuses that type here, and rewording the bounds would make earlier versions refuse the ledger.
   pub readonly next_number: Int where 1 <= it <= max_number + 1 = 1,
   // A lease is kept forever, so that a repeat of its request is recognized however late it comes.
   leases: store.Table<LeaseId, Lease> = store.Table(),

@@ -169,7 +169,7 @@ fn set_aside(trench: Trench, range: Range) {
   Console.print(trench_line(kept))
 }
 
-fn range_is_taken(overlapped: TrenchRange?, passed_to: Int?) -> error.Error {
+fn range_is_taken(overlapped: TrenchRange?, passed_to: NextNumber?) -> error.Error {
   var message: LogLine = "that range isn't free"
   if overlapped is some(other) {
     message.add(". It overlaps {range_text(other.range)}, which is for trench {other.trench}")

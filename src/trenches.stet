@@ -143,9 +143,7 @@ pub spec fn TrenchRange.can_offer(self, trench: Trench, count: Int) -> Bool {
 }
 
 // Returns the lowest block of `count` numbers, from `start` on, that's outside every range.
-pub fn block_outside(ranges: Ranges, start: Int, count: BlockSize) -> Range? {
-  require 1 <= start <= 1_000_000_000
-
+pub fn block_outside(ranges: Ranges, start: NextNumber, count: BlockSize) -> Range? {
   claim if result is some(block) {
     start <= block.first and block.last - block.first + 1 == count
   }

@@ -20,7 +20,7 @@ pub fn Ledger.begin(edit self, first: Number) {
   @is_started = true
 }
 
-pub type CannotSkip = not_begun | already_passed(next_number: Int)
+pub type CannotSkip = not_begun | already_passed(next_number: NextNumber)
 
 pub data Skipped {
   has_ranges: Bool,
@@ -87,7 +87,7 @@ spec fn Ledger.has_nothing_left_below(self, floor: Int) -> Bool {
 pub type CannotSetAside =
   | not_begun
   // The range overlaps another, or starts below the main sequence's next number, or both.
-  | taken(overlapped: TrenchRange?, passed_to: Int?)
+  | taken(overlapped: TrenchRange?, passed_to: NextNumber?)
 
 // Sets these numbers aside for the trench, unless it has just those already. Returns the range as
 // it stands.
@@ -118,7 +118,7 @@ pub fn Ledger.set_aside(edit self, trench: Trench, range: Range) -> TrenchRange 
   overlapped = trenches.overlapping(@ranges, range)
   if overlapped is some(had) and had.trench == trench and had.range == range { return had }
 
-  passed_to: Int? = if range.first < @next_number { @next_number } else { none }
+  passed_to: NextNumber? = if range.first < @next_number { @next_number } else { none }
   if overlapped is not none or passed_to is not none {
     fail CannotSetAside.taken(overlapped, passed_to)
   }
