@@ -29,7 +29,6 @@ Rules 1, 3 and 7 to 9 rest on a disk that keeps what it has saved. They and rule
 - A repeated request is answered even at the quota, or after the main sequence or its trench has run out.
 - The main sequence's next number is the one after its last block, or the one that `begin` or `start-at` last gave. It can be inside a trench's range, and a refused request doesn't move it.
 - If a new range overlaps several others, `trench` names the lowest. If it also starts below the main sequence's next number, the message gives that too.
-- A repeat, a refusal, LIST or TRENCHES needs no write, so a running server answers it even while the disk is full, failing or slow to save.
 - If TABLETS has a pair with no colon, or JSON that's broken or repeats a key, it can't be read, so its refusal gives no entry's place. Nor does the one for a token that two names share.
 - If the ledger could offer a leased number and TABLETS is wrong too, `serve` reports the ledger, and exits with 4.
 - Only one process can use a ledger at a time, so stop the server before `start-at` or `trench`. The second exits with 3, even if it's `begin`.
